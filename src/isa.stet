@@ -61,6 +61,12 @@ pub table Op         | mnemonic: Str | form: Form {
 
 pub data Instruction { op: Op, a: Register = 0, b: Register = 0, operand: u16 = 0 }
 
+// An instruction, and the address that it was fetched from.
+pub data Step { address: Address, instruction: Instruction }
+
+// Whether it's a conditional branch.
+pub fn Instruction.is_branch(self) -> Bool { @op.form is :branch }
+
 // The third register, for an instruction that has one.
 pub fn Instruction.c(self) -> Register { u8(@operand % 16) }
 
