@@ -3,12 +3,15 @@ import cli
 import io
 import system
 import ./assembler { AssemblyError, Program }
-import ./isa
+import ./config { Config }
+import ./isa { address_text }
 import ./machine { Image }
+import ./processor { Processor }
 
 // Emulates a machine with a trace cache. A PROGRAM is the machine's bytes, or assembly if its name
 // ends in .asm.
 type Command =
+  | log(program: cli.File, Config)                // list the instructions as they complete
   | assemble(program: cli.File, AssembleOptions)  // save a program's bytes
 
 data AssembleOptions {
@@ -46,6 +49,25 @@ fn load(file: cli.File) -> Program {
   Program { image: Image.of(bytes) else panic("the read was limited to the size of memory") }
 }
 
+fn log(file: cli.File, config: Config) {
+  var processor = Processor(load(file).image, config)
+  processor.run((step, effect) => {
+    output = if effect is :output(value) { "  ; {value}" } else { "" }
+    Console.print("{address_text(step.address)}  {step.instruction}{output}")
+  })
+
+  fail_if_faulted(processor)
+}
+
+fn fail_if_faulted(processor: Processor) {
+  if processor.stop is some(:faulted(fault)) {
+    fail Failure {
+      exit_code: exit_bad_program,
+      message: "fault at {address_text(processor.machine.pc)}: {fault}",
+    }
+  }
+}
+
 fn save_bytes(file: cli.File, options: AssembleOptions) {
   program = load(file)
   if io.is_same_file(file.path(), options.out.path()) {
@@ -59,6 +81,7 @@ fn main() -> u8 {
   command = cli.read<Command>("tracecache") catch e { return cli.report(e) }
   {
     match command {
+      :log(file, config) => log(file, config)
       :assemble(file, options) => save_bytes(file, options)
     }
   } catch e {

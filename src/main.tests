@@ -40,3 +40,27 @@ test "a program that can't be loaded is refused" with scenarios {
     expect read_file_bytes("out") is none
   })
 }
+
+test "log lists each completed instruction, with what it printed" with scenarios {
+  with_tool(() => {
+    expected = """
+      0x0000  li r1, 3
+      0x0004  out r1  ; 3
+      0x0008  addi r1, r1, -1
+      0x000c  bne r1, r0, 0x0004
+      0x0004  out r1  ; 2
+
+      """
+    expect run_command("log countdown.asm --limit 5") == CommandResult { stdout: expected }
+  })
+}
+
+test "a fault is reported after the instructions that did complete" with scenarios {
+  with_tool(() => {
+    write_file("cut.bin", [0x0b, 1, 3, 0, 0xff])
+    expect run_command("log cut.bin --limit 9") == CommandResult {
+      ..failure(1, "fault at 0x0004: 0x000000ff isn't an instruction"),
+      stdout: "0x0000  li r1, 3\n",
+    }
+  })
+}
