@@ -1,0 +1,95 @@
+// A set-associative cache of traces. Several traces may start at one address, if they go on along
+// different paths.
+import ./census { Census }
+import ./config { Positive, SetCount }
+import ./isa { Address, Step }
+
+// Decoded instructions, in the order in which they once ran. A branch's outcome is recorded as the
+// address of the step after it, which also works for a return or a computed jump.
+pub type Trace = List<Step> where it.size > 0
+
+// Where a trace is. It's only good until the cache next changes.
+pub data Place { set: Size, way: Size }
+
+pub type Cache {
+  // Each set is in order of use, with the most recent first.
+  pub readonly sets: List<List<Trace>>,
+  pub readonly ways: Positive,
+  pub readonly census: Census = Census(),
+  pub readonly built: Int = 0,
+  pub readonly evicted: Int = 0,
+  pub readonly overwritten: Int = 0,
+} where sets.size.is_power_of_two()
+
+pub fn Cache.new(sets: SetCount, ways: Positive) -> Cache {
+  Cache { sets: List.filled(sets, []), ways }
+}
+
+fn Cache.set_for(self, start: Address) -> Size { Int(start / 4) & (@sets.size - 1) }
+
+pub fn Cache.trace(self, place: Place) -> [Step] { @sets[place.set][place.way] }
+
+// Whether any trace contains the word at this address.
+pub fn Cache.holds(self, address: Address) -> Bool { @census.copies_of(address) > 0 }
+
+// Finds the most recently used trace that starts at this address.
+pub fn Cache.find(self, start: Address) -> Place? {
+  set = @set_for(start)
+  Place { set, way: try @sets[set].find_where(trace => trace[0].address == start) }
+}
+
+// The real path followed a trace for `used` steps, and then left it for `next`. This finds a trace
+// that goes the same way. Those before `place` in the set have already been ruled out.
+pub fn Cache.find_other_path(self, place: Place, used: Size, next: Address) -> Place? {
+  traces = @sets[place.set]
+  path = traces[place.way][..used]
+  for way in place.way + 1..traces.size {
+    other = traces[way]
+    if other.size > used and other[used].address == next and is_same_path(other[..used], path) {
+      return Place { set: place.set, way }
+    }
+  }
+
+  none
+}
+
+fn is_same_path(first: [Step], second: [Step]) -> Bool {
+  require first.size == second.size
+
+  for at, step in first {
+    if step.address != second[at].address { return false }
+  }
+
+  true
+}
+
+pub fn Cache.mark_used(edit self, place: Place) {
+  edit traces = @sets[place.set]
+  for way in reverse 0..place.way { traces.swap(way, way + 1) }
+}
+
+// If the trace's set is full, it replaces the one that was used least recently.
+pub fn Cache.insert(edit self, take trace: Trace) {
+  edit traces = @sets[@set_for(trace[0].address)]
+  if traces.size == @ways {
+    @census.remove(traces.remove(@ways - 1))
+    @evicted += 1
+  }
+
+  @census.add(trace)
+  traces.insert(0, trace)
+  @built += 1
+}
+
+// Removes every trace that contains the word at this address.
+pub fn Cache.invalidate(edit self, address: Address) {
+  for set in 0..@sets.size {
+    if not @holds(address) { return }
+    for way in reverse 0..@sets[set].size {
+      if @sets[set][way].any(step => step.address == address) {
+        @census.remove(@sets[set].remove(way))
+        @overwritten += 1
+      }
+    }
+  }
+}

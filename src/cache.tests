@@ -1,0 +1,53 @@
+import ./isa { Instruction }
+
+fn trace_of(addresses: [Address]) -> Trace {
+  addresses.map(address => Step { address, instruction: Instruction { op: :add } })
+}
+
+fn cache_with(sets: SetCount, ways: Positive, paths: [List<Address>]) -> Cache {
+  var cache = Cache(sets, ways)
+  for path in paths { cache.insert(trace_of(path)) }
+  cache
+}
+
+fn Cache.paths(self) -> List<List<Address>> {
+  @sets.flat_map(traces => traces.map(trace => trace.map(step => step.address)))
+}
+
+test "a trace is found only by its first address" {
+  cache = cache_with(2, 2, [[4, 40], [12, 16], [8]])
+  expect cache.find(4) == Place { set: 1, way: 1 }
+  expect cache.find(8) == Place { set: 0, way: 0 }
+  expect cache.find(40) is none
+}
+
+test "another path has to share all the steps that were used" {
+  cache = cache_with(1, 5, [[0, 4, 40], [8, 4, 40], [0, 20, 40], [0, 4], [0, 4, 8]])
+  first = Place { set: 0, way: 0 }
+  expect cache.find_other_path(first, 2, 40) == Place { set: 0, way: 4 }
+  expect cache.find_other_path(first, 2, 44) is none
+}
+
+test "a full set gives up the trace that was used least recently" {
+  var cache = cache_with(1, 3, [[0], [4], [8]])
+  cache.mark_used(Place { set: 0, way: 2 })
+  cache.insert(trace_of([12]))
+  expect cache.paths() == [[12], [0], [8]]
+  expect cache.built == 4 and cache.evicted == 1 and not cache.holds(4)
+}
+
+test "a write removes the traces that contain its word, and not those that jump over it" {
+  var cache = cache_with(2, 4, [[8, 12], [0, 8, 0, 8], [4, 12], [20, 4, 8]])
+  cache.invalidate(8)
+  expect cache.paths() == [[4, 12]]
+  expect cache.overwritten == 3
+}
+
+test "the census counts copies within a trace and across traces, and remembers the most" {
+  var cache = cache_with(2, 4, [[0, 4, 0, 4], [4, 8]])
+  expect cache.census.held == 6 and cache.census.duplicates == 3
+
+  cache.invalidate(0)
+  expect cache.census.held == 2 and cache.census.duplicates == 0
+  expect cache.census.peak_of(4)?.copies == 3 and cache.census.peak_of(12) is none
+}

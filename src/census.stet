@@ -1,0 +1,44 @@
+// Counts the copies of each instruction that the cache holds.
+import ./isa { Address, Instruction, Step, memory_words }
+
+// The most copies of one address that were held at once, and the instruction that it had then.
+pub data Peak { copies: Int, instruction: Instruction }
+
+type Copies = List<Int> where it.size == memory_words
+type Peaks = List<Peak?> where it.size == memory_words
+
+pub type Census {
+  copies: Copies = List.filled(memory_words, 0),
+  peaks: Peaks = List.filled(memory_words, none),
+  pub readonly held: Int = 0,        // Every copy of every instruction.
+  pub readonly duplicates: Int = 0,  // Those beyond the first at each address.
+}
+
+pub fn Census.new() -> Census { Census {} }
+
+pub fn Census.copies_of(self, address: Address) -> Int { @copies[address / 4] }
+
+// Returns none for an address that was never stored.
+pub fn Census.peak_of(self, address: Address) -> Peak? { @peaks[address / 4] }
+
+pub fn Census.add(edit self, steps: [Step]) {
+  for step in steps {
+    word = step.address / 4
+    copies = @copies[word] + 1
+    @copies[word] = copies
+    @held += 1
+    @duplicates += Int(copies > 1)
+    if copies > (@peaks[word]?.copies else 0) {
+      @peaks[word] = Peak { copies, instruction: step.instruction }
+    }
+  }
+}
+
+pub fn Census.remove(edit self, steps: [Step]) {
+  for step in steps {
+    word = step.address / 4
+    @duplicates -= Int(@copies[word] > 1)
+    @copies[word] -= 1
+    @held -= 1
+  }
+}
