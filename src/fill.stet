@@ -1,0 +1,52 @@
+// The fill unit builds one trace at a time, out of instructions that have completed.
+import ./cache { Trace }
+import ./config { Config }
+import ./isa { Address, Step }
+import ./rules { Rule }
+
+type State = idle | collecting | finished
+
+pub type FillUnit {
+  rule: Rule?,  // With no rule, the cache is off, and no trace is ever started.
+  config: Config,
+  state: State = :idle,
+  pub readonly steps: List<Step> = [],
+  branches: Int = 0,
+}
+
+pub fn FillUnit.new(rule: Rule?, config: Config) -> FillUnit { FillUnit { rule, config } }
+
+// Begins a trace at the next step that's added, unless one is already being built.
+pub fn FillUnit.start(edit self) {
+  if @state is :idle and @rule is not none { @state = :collecting }
+}
+
+pub fn FillUnit.is_collecting(self) -> Bool { @state is :collecting }
+
+// Adds a completed instruction to the trace, if one is being collected.
+pub fn FillUnit.add(edit self, step: Step) {
+  if @is_collecting() and @rule is some(rule) {
+    @steps.push(step)
+    @branches += Int(step.instruction.is_branch())
+    is_full = @steps.size >= @config.width or @branches >= @config.branches
+    if is_full or rule.ends_trace(step, @steps.size, @config.width) { @state = :finished }
+  }
+}
+
+// Gives up the trace if it contains the word at this address.
+pub fn FillUnit.invalidate(edit self, address: Address) {
+  if @steps.any(step => step.address == address) { @reset() }
+}
+
+pub fn FillUnit.take_finished(edit self) -> Trace? {
+  if @state is not :finished { return none }
+  trace = Trace.of(copy @steps) else panic("only adding a step finishes a trace")
+  @reset()
+  trace
+}
+
+fn FillUnit.reset(edit self) {
+  @state = :idle
+  @steps.clear()
+  @branches = 0
+}
