@@ -50,7 +50,7 @@ fn load(file: cli.File) -> Program {
 }
 
 fn log(file: cli.File, config: Config) {
-  var processor = Processor(load(file).image, config)
+  var processor = Processor(load(file).image, config, none)
   processor.run((step, effect) => {
     output = if effect is :output(value) { "  ; {value}" } else { "" }
     Console.print("{address_text(step.address)}  {step.instruction}{output}")

@@ -1,36 +1,68 @@
-// Runs a program one fetch cycle at a time, and counts what the fetch unit supplied.
+// Runs a program one fetch cycle at a time, and counts what the fetch unit supplied. The
+// instructions that come from a trace are run as they were stored, without reading memory again.
+import ./cache { Cache, Place }
 import ./config { Config }
-import ./isa { Step }
+import ./fill { FillUnit }
+import ./isa { Address, Step }
 import ./machine { Effect, Fault, Image, Machine, next_address }
+import ./rules { Rule }
 
 pub type Stop = halted | limit_reached | faulted(Fault)
 
-pub data Counts { instructions: Int = 0, cycles: Int = 0 }
+// How much of a trace a cycle used. On a miss, the instructions come from memory.
+pub type Outcome = hit | partial | miss
+
+pub data Cycle { outcome: Outcome, supplied: Size }
+
+pub data Counts {
+  instructions: Int = 0,
+  hits: Int = 0,
+  partial_hits: Int = 0,
+  misses: Int = 0,
+
+  // What the cache held at the end of each cycle, added up so that it can be averaged.
+  held: Int = 0,
+  duplicates: Int = 0,
+}
+
+pub fn Counts.cycles(self) -> Int { @hits + @partial_hits + @misses }
 
 pub type Processor {
   pub readonly machine: Machine,
+  pub readonly cache: Cache,
+  fill: FillUnit,
+  config: Config,
   pub readonly counts: Counts = Counts {},
   pub readonly stop: Stop? = none,
-  config: Config,
 }
 
-pub fn Processor.new(image: Image, config: Config) -> Processor {
-  Processor { machine: Machine(image), config }
+// With no rule, the cache is off.
+pub fn Processor.new(image: Image, config: Config, rule: Rule?) -> Processor {
+  Processor {
+    machine: Machine(image),
+    cache: Cache(config.sets, config.ways),
+    fill: FillUnit(rule, config),
+    config,
+  }
 }
 
 // Runs until the program stops, and calls `on_complete` for each instruction that completes.
 pub fn Processor.run(edit self, on_complete: fn(Step, Effect)) {
-  while @stop is none { @cycle(on_complete) }
+  while @stop is none { _ = @cycle(on_complete) }
 }
 
 // A fetch whose first instruction faults has supplied nothing, and isn't counted as a cycle.
-pub inline fn Processor.cycle(edit self, on_complete: fn(Step, Effect)) {
-  supplied = @supply_from_memory(@room(), on_complete)
-  if supplied == 0 { return }
+pub inline fn Processor.cycle(edit self, on_complete: fn(Step, Effect)) -> Cycle {
+  cycle = if @cache.find(@machine.pc) is some(place) {
+    @supply_from_cache(place, @room(), on_complete)
+  } else {
+    @supply_from_memory(@room(), on_complete)
+  }
 
-  @counts.instructions += supplied
-  @counts.cycles += 1
+  if @fill.take_finished() is some(trace) { @cache.insert(trace) }
+  if cycle.supplied > 0 { @count(cycle) }
   if @stop is none and @config.limit == @counts.instructions { @stop = :limit_reached }
+  cycle
 }
 
 // How many instructions the next cycle may supply.
@@ -39,10 +71,25 @@ fn Processor.room(self) -> Int {
   min(@config.width, limit - @counts.instructions)
 }
 
-// Memory supplies consecutive instructions, so it can't go past a jump or a taken branch. Returns
-// how many completed.
-inline fn Processor.supply_from_memory(edit self, room: Int, on_complete: fn(Step, Effect)) -> Int {
-  var supplied = 0, branches = 0
+fn Processor.count(edit self, cycle: Cycle) {
+  @counts.instructions += cycle.supplied
+  @counts.held += @cache.census.held
+  @counts.duplicates += @cache.census.duplicates
+  match cycle.outcome {
+    :hit => @counts.hits += 1
+    :partial => @counts.partial_hits += 1
+    :miss => @counts.misses += 1
+  }
+}
+
+// Memory supplies consecutive instructions, so it can't go past a jump or a taken branch.
+inline fn Processor.supply_from_memory(
+  edit self,
+  room: Int,
+  on_complete: fn(Step, Effect),
+) -> Cycle {
+  @fill.start()
+  var supplied: Size = 0, branches = 0
   while supplied < room and branches < @config.branches {
     step = Step {
       address: @machine.pc,
@@ -65,8 +112,67 @@ inline fn Processor.supply_from_memory(edit self, room: Int, on_complete: fn(Ste
       break
     }
 
+    // A store may overwrite itself, so it's added first.
+    @fill.add(step)
+    if effect is :stored(address) { invalidate(edit @cache, edit @fill, address) }
     if @machine.pc != next_address(step.address) { break }
   }
 
-  supplied
+  Cycle { outcome: :miss, supplied }
+}
+
+// Runs the trace at `first` for as long as it agrees with the real path. Where it doesn't, another
+// trace that does takes over, which has the same result as having predicted that one all along.
+inline fn Processor.supply_from_cache(
+  edit self,
+  first: Place,
+  room: Int,
+  on_complete: fn(Step, Effect),
+) -> Cycle {
+  var place = first, trace = @cache.trace(first), used: Size = 0
+  var overwritten: Address? = none, has_left_path = false
+  while used < trace.size and used < room {
+    if trace[used].address != @machine.pc {
+      place = @cache.find_other_path(place, used, @machine.pc) else {
+        has_left_path = true
+        break
+      }
+
+      trace = @cache.trace(place)
+    }
+
+    step = trace[used]
+    effect = @machine.execute(step.instruction) catch fault {
+      @stop = :faulted(fault)
+      break
+    }
+
+    on_complete(step, effect)
+    used += 1
+    if effect is :stored(address) {
+      // The rest of this trace may now be out of date, so a write to cached code ends the cycle.
+      if @cache.holds(address) {
+        overwritten = address
+        break
+      }
+
+      @fill.invalidate(address)
+    }
+  }
+
+  // The path that no trace had becomes a new one, which repeats the steps that were used.
+  if has_left_path { @fill.start() }
+  if @fill.is_collecting() {
+    for step in trace[..used] { @fill.add(step) }
+  }
+
+  outcome: Outcome = if used == trace.size { :hit } else { :partial }
+  @cache.mark_used(place)
+  if overwritten is some(address) { invalidate(edit @cache, edit @fill, address) }
+  Cycle { outcome, supplied: used }
+}
+
+fn invalidate(edit cache: Cache, edit fill: FillUnit, address: Address) {
+  if cache.holds(address) { cache.invalidate(address) }
+  fill.invalidate(address)
 }

@@ -1,16 +1,14 @@
 import ./assembler
 
-fn processor_for(source: Str, config: Config) -> Processor {
-  Processor(assembler.assemble(source).image, config)
+fn processor_for(source: Str, config: Config, rule: Rule? = none) -> Processor {
+  Processor(assembler.assemble(source).image, config, rule)
 }
 
 // How many instructions each cycle supplied.
 fn supply(source: Str, config: Config = Config {}) -> List<Int> {
   var processor = processor_for(source, config), sizes = List<Int>()
   while processor.stop is none {
-    var size = 0
-    processor.cycle((_, _) => { size += 1 })
-    sizes.push(size)
+    sizes.push(processor.cycle((_, _) => {}).supplied)
   }
 
   sizes
@@ -38,7 +36,7 @@ test "a jump to the next instruction doesn't end a cycle" { expect supply("jmp 4
 fn ending(source: Str, config: Config = Config {}) -> (Stop?, Int, Int) {
   var processor = processor_for(source, config)
   processor.run((_, _) => {})
-  (processor.stop, processor.counts.instructions, processor.counts.cycles)
+  (processor.stop, processor.counts.instructions, processor.counts.cycles())
 }
 
 test "the limit stops a run in the middle of a cycle, unless the program halts there" {
@@ -50,4 +48,88 @@ test "an instruction that faults isn't counted" {
   expect ending("li r1, 1\ndiv r1, r1, r0") == (:faulted(:division_by_zero), 1, 1)
   expect ending("jmp 8") == (:faulted(:illegal_instruction(0)), 1, 1)
   expect ending("") == (:faulted(:illegal_instruction(0)), 0, 0)
+}
+
+// Each cycle's outcome and size, followed by anything that it printed.
+fn story(source: Str, rule: Rule, config: Config = Config {}) -> Text {
+  var processor = processor_for(source, config, rule), cycles = List<Text>()
+  while processor.stop is none {
+    var printed = ""
+    cycle = processor.cycle((_, effect) => {
+      if effect is :output(value) { printed.add(" ={value}") }
+    })
+
+    cycles.push("{cycle.outcome.name} {cycle.supplied}{printed}")
+  }
+
+  cycles.join(", ")
+}
+
+test "a trace crosses taken branches, and is used only as far as the real path follows it" {
+  source = """
+           li   r1, 11
+    again: addi r1, r1, -1
+           bne  r1, r0, again
+           out  r1
+           halt
+    """
+
+  // The first trace starts at `li`, and the second has three turns of the loop.
+  expect story(source, :full)
+    == "miss 3, miss 2, miss 2, miss 2, miss 2, miss 2, hit 6, partial 4, miss 2 =0"
+}
+
+const alternating = """
+  again: xor  r1, r1, r2
+         beq  r1, r0, even
+         out  r1
+  even:  li   r2, 1
+         jmp  again
+  """
+
+test "a partial match builds a second trace from the same address" {
+  expect story(alternating, :loops, Config { limit: 27 })
+    == "miss 2, miss 2, partial 2, miss 3 =1, hit 4, hit 5 =1, hit 4, hit 5 =1"
+}
+
+test "with one way, two paths keep replacing each other" {
+  expect story(alternating, :loops, Config { ways: 1, limit: 18 })
+    == "miss 2, miss 2, partial 2, miss 3 =1, partial 2, miss 2, partial 2, miss 3 =1"
+}
+
+test "a trace that rewrites its own next instruction stops there" {
+  source = """
+    again: addi r1, r1, 1
+           sb   r1, 0(r3)
+    patch: li   r2, 0
+           out  r2
+           beq  r4, r0, first
+           li   r3, patch + 2
+    first: li   r4, 1
+           jmp  again
+    """
+  expect story("li r3, 1000\njmp again\n" + source, :loops, Config { limit: 32 })
+    == "miss 7 =0, miss 2, miss 8 =0, partial 2, miss 6 =3, miss 7 =4"
+}
+
+test "a store that overwrites itself is never cached" {
+  source = "li r1, 1\njmp self\nhalt\nself: sw r1, self(r0)\njmp self"
+  expect story(source, :blocks) == "miss 2, miss 2, miss 1"
+}
+
+test "a write removes a trace even if it leaves the bytes as they were" {
+  source = """
+    again: lw  r1, data(r0)
+           sw  r1, data(r0)
+           jmp data
+           halt
+    data:  jmp again
+    """
+  expect story(source, :blocks, Config { limit: 12 })
+    == "miss 3, miss 1, partial 2, miss 1, miss 1, partial 2, hit 1, miss 1"
+}
+
+test "an instruction in a trace can fault" {
+  source = "li r1, 4\nagain: addi r1, r1, -1\ndiv r2, r1, r1\njmp again"
+  expect story(source, :loops) == "miss 4, miss 3, hit 3, partial 1"
 }
