@@ -1,4 +1,5 @@
 import ./assembler
+import ./reference
 
 fn processor_for(source: Str, config: Config, rule: Rule? = none) -> Processor {
   Processor(assembler.assemble(source).image, config, rule)
@@ -132,4 +133,45 @@ test "a write removes a trace even if it leaves the bytes as they were" {
 test "an instruction in a trace can fault" {
   source = "li r1, 4\nagain: addi r1, r1, -1\ndiv r2, r1, r1\njmp again"
   expect story(source, :loops) == "miss 4, miss 3, hit 3, partial 1"
+}
+
+// The caches are small, so that traces compete for room.
+data Hardware { set_bits: Small, ways: Small, width: Width, branches: Small }
+type Small = Int where 1 <= it <= 4
+type Width = Int where 1 <= it <= 20
+
+fn Hardware.config(self) -> Config {
+  Config { sets: 1 << (@set_bits - 1), ways: @ways, width: @width, branches: @branches, limit: 300 }
+}
+
+fn expect_same_instructions(image: Image, config: Config, rule: Rule?) {
+  var processor = Processor(image, config, rule), completed = List<(Int, Int, Int?)>()
+  processor.run((step, effect) => {
+    output: Int? = if effect is :output(value) { Int(value) } else { none }
+    completed.push((Int(step.address), Int(step.instruction.encode()), output))
+  })
+
+  expected = reference.execute(image, config.limit else panic("a random program may not halt"))
+  expect completed == expected.completed.map(done => (done.address, done.word, done.output))
+  expect (processor.stop is some(:faulted(_))) == expected.is_faulted
+  expect processor.counts.instructions == completed.size
+}
+
+test "the same instructions complete as on a plain interpreter" (
+  seed: u64,
+  hardware: Hardware,
+  rule: Rule?,
+) {
+  expect_same_instructions(reference.random_program(seed), hardware.config(), rule)
+}
+
+test "any bytes run as they do on a plain interpreter" (image: Image, rule: Rule?) {
+  expect_same_instructions(image, Config { limit: 300 }, rule)
+}
+
+test "a trace may run from the last word of memory into the first" {
+  var image = List.filled(65536, u8(0))
+  image.store_le32(0, 0xfffc_0018)       // jmp 0xfffc
+  image.store_le32(0xfffc, 0x0001_110c)  // addi r1, r1, 1
+  expect_same_instructions(image, Config { limit: 100 }, :full)
 }

@@ -1,0 +1,140 @@
+// A plain interpreter of the machine's bytes, and random programs to run on it. It's written from
+// README.md's table of instructions, and shares no code with the emulator.
+import random
+
+// One completed instruction. `written` has the addresses of the bytes that it stored.
+pub data Completed { address: Int, word: Int, next: Int, written: List<Int>, output: Int? }
+
+// `is_faulted` says that the instruction after these couldn't complete.
+pub data Execution { completed: List<Completed>, is_faulted: Bool }
+
+type Interpreter { memory: Map<Int, Int> = Map(), registers: [Int; 16] = [0; 16] }
+
+pub fn execute(image: [u8], limit: Int) -> Execution {
+  var interpreter = Interpreter {}, completed = List<Completed>(), address = 0
+  for at, byte in image { interpreter.memory[at] = byte }
+  while completed.size < limit {
+    done = interpreter.step(address) else return Execution { completed, is_faulted: true }
+    completed.push(done)
+    if done.word == 1 { break }
+    address = done.next
+  }
+
+  Execution { completed, is_faulted: false }
+}
+
+fn signed(n: Int, bits: Int) -> Int {
+  half = 1 << (bits - 1)
+  (n + half).floor_mod(2 * half) - half
+}
+
+fn Interpreter.read(self, address: Int, size: Int) -> Int {
+  var value = 0
+  for at in reverse address..address + size { value = value * 256 + (@memory.get(at) else 0) }
+  value
+}
+
+fn is_legal(opcode: Int, a: Int, b: Int, operand: Int) -> Bool {
+  match opcode {
+    1 | 26 => a == 0 and b == 0 and operand == 0
+    2 | 27 => b == 0 and operand == 0
+    3..=10 => operand < 16
+    11 => b == 0
+    12 | 13 | 16..=19 => true
+    14 | 15 => operand < 32
+    20..=23 => operand % 4 == 0
+    24 | 25 => a == 0 and b == 0 and operand % 4 == 0
+    else => false
+  }
+}
+
+// Returns none for a fault.
+fn Interpreter.step(edit self, address: Int) -> Completed? {
+  word = @read(address, 4)
+  (opcode, a, b, operand) = (word % 256, word / 256 % 16, word / 4096 % 16, word / 65536)
+  if not is_legal(opcode, a, b, operand) { return none }
+
+  (x, y, z) = (@registers[a], @registers[b], @registers[operand % 16])
+  place = (y + signed(operand, 16)).floor_mod(65536)
+  if opcode is 6 | 7 and z == 0 { return none }
+  if opcode is 16 | 18 and place % 4 != 0 { return none }
+
+  following = (address + 4) % 65536
+  next = match opcode {
+    20 if x == y => operand
+    21 if x != y => operand
+    22 if x < y => operand
+    23 if x >= y => operand
+    24 | 25 => operand
+    26 => @registers[15].floor_mod(65536)
+    27 => x.floor_mod(65536)
+    else => following
+  }
+
+  if next % 4 != 0 { return none }
+
+  value = match opcode {
+    3 => y + z
+    4 => y - z
+    5 => y * z
+    6 => y / z
+    7 => y % z
+    8 => y & z
+    9 => y | z
+    10 => y ^ z
+    11 => operand
+    12 => y + signed(operand, 16)
+    13 => y & operand
+    14 => y * (1 << operand)
+    15 => y.floor_mod(1 << 32) / (1 << operand)
+    16 => @read(place, 4)
+    17 => @read(place, 1)
+    else => x
+  }
+
+  if a != 0 { @registers[a] = signed(value, 32) }
+  if opcode == 25 { @registers[15] = following }
+
+  written = List.filled_by(if opcode == 18 { 4 } else { Int(opcode == 19) }, at => place + at)
+  for at, byte in written { @memory[byte] = (x >> (8 * at)).floor_mod(256) }
+  Completed { address, word, next, written, output: if opcode == 2 { x } else { none } }
+}
+
+fn word_of(opcode: Int, a: Int, b: Int, operand: Int) -> u32 {
+  u32(opcode + a * 256 + b * 4096 + operand * 65536)
+}
+
+// A short program that loops, branches on changing data, calls and rewrites itself. Most run for a
+// long time, and some fault or halt.
+pub fn random_program(seed: u64) -> List<u8> {
+  var rng = random.new(seed), words = List<u32>()
+  size = rng.between(3, 40)
+  for register in 1..=4 { words.push(word_of(11, register, 0, rng.below(65536))) }
+  while words.size < size {
+    (a, b, c) = (rng.between(1, 4), rng.below(5), rng.between(1, 4))
+    code = 4 * rng.below(size)
+    onward = 4 * min(words.size + rng.between(1, 6), size)
+    target = if rng.chance(0.8) { onward } else { code }
+    words.append(match rng.below(40) {
+      0..=6 => [word_of(rng.between(3, 10), a, b, c)]
+      7..=13 => [word_of(12, a, a, rng.below(65536))]
+      14..=15 => [word_of(rng.between(13, 15), a, b, rng.below(32))]
+      16..=17 => [word_of(2, a, 0, 0)]
+      18..=23 => [word_of(13, 5, a, rng.between(1, 7)), word_of(rng.between(20, 21), 5, 0, target)]
+      24..=26 => [word_of(rng.between(20, 23), a, b, target)]
+      27..=29 => [word_of(rng.between(24, 25), 0, 0, target)]
+      30 => [word_of(26, 0, 0, 0)]
+      31 => [word_of(13, 6, a, 28), word_of(27, 6, 0, 0)]
+      32..=33 => [word_of(16, 7, 0, 4 * rng.below(size)), word_of(18, 7, 0, code)]  // Copies code.
+      34 => [word_of(17, 7, 0, code + c - 1), word_of(19, 7, 0, code + c - 1)]
+      35 => [word_of(19, a, 0, code + rng.below(4))]
+      36..=38 => [word_of(rng.between(16, 19), a, b * Int(rng.chance(0.2)), 1000 + 4 * c)]
+      else => [word_of(rng.between(1, 2), 0, 0, 0)]
+    })
+  }
+
+  words.push(word_of(24, 0, 0, 16))
+  var image = List<u8>()
+  for word in words { image.put_le32(word) }
+  image
+}
