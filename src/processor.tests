@@ -1,4 +1,5 @@
 import ./assembler
+import ./fetch_model { ModelCycle }
 import ./reference
 
 fn processor_for(source: Str, config: Config, rule: Rule? = none) -> Processor {
@@ -174,4 +175,70 @@ test "a trace may run from the last word of memory into the first" {
   image.store_le32(0, 0xfffc_0018)       // jmp 0xfffc
   image.store_le32(0xfffc, 0x0001_110c)  // addi r1, r1, 1
   expect_same_instructions(image, Config { limit: 100 }, :full)
+}
+
+// Returns the processor after its run.
+fn expect_same_cycles(image: Image, config: Config, rule: Rule?) -> Processor {
+  // The model has no faults, so a run that would end in one is stopped just before it.
+  path =
+    reference.execute(image, config.limit else panic("a random program may not halt")).completed
+  var processor = Processor(image, Config { ..config, limit: path.size }, rule)
+  var cycles = List<ModelCycle>()
+  while processor.stop is none {
+    cycle = processor.cycle((_, _) => {})
+    census = processor.cache.census
+    cycles.push(ModelCycle {
+      outcome: cycle.outcome.name,
+      supplied: cycle.supplied,
+      held: census.held,
+      duplicates: census.duplicates,
+    })
+  }
+
+  model = fetch_model.simulate_fetch(path, config, rule)
+  expect cycles == model.cycles
+  expect processor.counts == Counts {
+    instructions: path.size,
+    hits: cycles.count(cycle => cycle.outcome == "hit"),
+    partial_hits: cycles.count(cycle => cycle.outcome == "partial"),
+    misses: cycles.count(cycle => cycle.outcome == "miss"),
+    held: cycles.sum(cycle => cycle.held),
+    duplicates: cycles.sum(cycle => cycle.duplicates),
+  }
+
+  cache = processor.cache
+  expect (cache.built, cache.evicted, cache.overwritten)
+    == (model.built, model.evicted, model.overwritten)
+  for done in path {
+    expect cache.census.peak_of(u16(done.address))?.copies == model.peaks.get(done.address)
+  }
+
+  // No room goes to a trace that another one makes useless, or that a cycle couldn't supply.
+  for trace in model.traces {
+    expect model.traces.count(other => other.first_items(trace.size) == trace) == 1
+    expect trace.size <= config.width
+  }
+
+  processor
+}
+
+test "every cycle is as the slow model says" (seed: u64, hardware: Hardware, rule: Rule?) {
+  _ = expect_same_cycles(reference.random_program(seed), hardware.config(), rule)
+}
+
+// Without this, a change to the generator could leave the tests above with nothing to find.
+test "the random programs reach partial hits, evictions and overwritten traces" {
+  set_time_limit(120s)
+  var partial_hits = 0, evicted = 0, overwritten = 0
+  for seed in 0..120 {
+    config = Config { sets: 2, ways: 3, width: 8, limit: 300 }
+    image = reference.random_program(u64(seed))
+    expect_same_instructions(image, config, Rule.all[seed % 6])
+    processor = expect_same_cycles(image, config, Rule.all[seed % 6])
+    partial_hits += Int(processor.counts.partial_hits > 5)
+    evicted += Int(processor.cache.evicted > 5)
+    overwritten += Int(processor.cache.overwritten > 5)
+  }
+
+  expect partial_hits >= 20 and evicted >= 10 and overwritten >= 20
 }

@@ -108,33 +108,50 @@ fn word_of(opcode: Int, a: Int, b: Int, operand: Int) -> u32 {
 // long time, and some fault or halt.
 pub fn random_program(seed: u64) -> List<u8> {
   var rng = random.new(seed), words = List<u32>()
-  size = rng.between(3, 40)
+  size = rng.between(8, 50)
   for register in 1..=4 { words.push(word_of(11, register, 0, rng.below(65536))) }
-  while words.size < size {
-    (a, b, c) = (rng.between(1, 4), rng.below(5), rng.between(1, 4))
-    code = 4 * rng.below(size)
-    onward = 4 * min(words.size + rng.between(1, 6), size)
-    target = if rng.chance(0.8) { onward } else { code }
-    words.append(match rng.below(40) {
-      0..=6 => [word_of(rng.between(3, 10), a, b, c)]
-      7..=13 => [word_of(12, a, a, rng.below(65536))]
-      14..=15 => [word_of(rng.between(13, 15), a, b, rng.below(32))]
-      16..=17 => [word_of(2, a, 0, 0)]
-      18..=23 => [word_of(13, 5, a, rng.between(1, 7)), word_of(rng.between(20, 21), 5, 0, target)]
-      24..=26 => [word_of(rng.between(20, 23), a, b, target)]
-      27..=29 => [word_of(rng.between(24, 25), 0, 0, target)]
-      30 => [word_of(26, 0, 0, 0)]
-      31 => [word_of(13, 6, a, 28), word_of(27, 6, 0, 0)]
-      32..=33 => [word_of(16, 7, 0, 4 * rng.below(size)), word_of(18, 7, 0, code)]  // Copies code.
-      34 => [word_of(17, 7, 0, code + c - 1), word_of(19, 7, 0, code + c - 1)]
-      35 => [word_of(19, a, 0, code + rng.below(4))]
-      36..=38 => [word_of(rng.between(16, 19), a, b * Int(rng.chance(0.2)), 1000 + 4 * c)]
-      else => [word_of(rng.between(1, 2), 0, 0, 0)]
-    })
+  while words.size < size { words.append(random_piece(edit rng, words.size, size)) }
+
+  // Each turn of the main loop changes the registers that the branches test.
+  for register in 1..=4 {
+    words.push(word_of(12, register, register, rng.below(65536)))
   }
 
   words.push(word_of(24, 0, 0, 16))
+
   var image = List<u8>()
   for word in words { image.put_le32(word) }
   image
+}
+
+// A few instructions to put at word `at`, in a program of `size` words.
+fn random_piece(edit rng: random.Rng, at: Int, size: Int) -> List<u32> {
+  (a, b, c) = (rng.between(1, 4), rng.below(5), rng.between(1, 4))
+  code = 4 * rng.below(size)
+  onward = 4 * min(at + rng.between(3, 7), size)
+  target = if rng.chance(0.9) { onward } else { code }
+  match rng.below(100) {
+    0..=11 => [word_of(rng.between(3, 10), 7, b, c), word_of(2, 7, 0, 0)]
+    12..=23 => [word_of(12, a, a, rng.below(65536))]
+    24..=28 => [word_of(rng.between(13, 15), 7, b, rng.below(32)), word_of(2, 7, 0, 0)]
+    29..=56 => [word_of(13, 5, a, 1 << rng.below(12)), word_of(rng.between(20, 21), 5, 0, target)]
+    57..=62 => [word_of(rng.between(20, 23), a, b, target)]
+    63..=67 => [word_of(rng.between(24, 25), 0, 0, target)]
+    68..=71 => [word_of(25, 0, 0, 4 * at + 8), word_of(24, 0, 0, onward), word_of(26, 0, 0, 0)]
+    72..=75 => [word_of(13, 6, a, 12), word_of(12, 6, 6, onward), word_of(27, 6, 0, 0)]
+    76..=80 => [word_of(16, 7, 0, 4 * rng.below(size)), word_of(18, 7, 0, code)]  // Copies code.
+    81..=84 => [word_of(17, 7, 0, code + c - 1), word_of(19, 7, 0, code + c - 1)]
+
+    // This sometimes changes the operand of the instruction right after the store.
+    85..=91 => [
+      word_of(13, 5, a, 256 << rng.below(4)),
+      word_of(12, 5, 5, 4 * at + 14),
+      word_of(19, c, 5, 4 * Int(rng.chance(0.1))),
+      word_of(11, 7, 0, 0),
+      word_of(2, 7, 0, 0),
+    ]
+    92 => [word_of(19, a, 0, code + rng.below(4))]
+    93..=98 => [word_of(rng.between(16, 19), 7, b * Int(rng.chance(0.1)), 1000 + 4 * c)]
+    else => [word_of(1, 0, 0, 0)]
+  }
 }

@@ -1,0 +1,121 @@
+// A slow model of the fetch unit, written from README.md. It's given the whole path in advance, and
+// keeps its traces in one list of addresses. It shares no code with the emulator.
+import ./config { Config }
+import ./reference { Completed }
+import ./rules { Rule }
+
+// A cycle, and the state of the cache after it.
+pub data ModelCycle { outcome: Text, supplied: Int, held: Int, duplicates: Int }
+
+pub data Model {
+  config: Config,
+  rule: Rule?,
+  traces: List<List<Int>> = [],  // The least recently used is first.
+  filling: List<Completed>? = none,
+  cycles: List<ModelCycle> = [],
+  peaks: Map<Int, Int> = Map(),
+  built: Int = 0,
+  evicted: Int = 0,
+  overwritten: Int = 0,
+}
+
+pub fn simulate_fetch(path: [Completed], config: Config, rule: Rule?) -> Model {
+  var model = Model { config, rule }, at = 0
+  while at < path.size {
+    at += model.cycle(path[at..min(at + config.width, path.size)])
+  }
+
+  model
+}
+
+fn is_branch(done: Completed) -> Bool { done.word % 256 is 20..=23 }
+
+fn is_written(trace: [Int], done: Completed) -> Bool {
+  trace.any(address => done.written.any(byte => address <= byte < address + 4))
+}
+
+fn agreement(trace: [Int], ahead: [Completed]) -> Int {
+  var size = 0
+  while size < trace.size and size < ahead.size and trace[size] == ahead[size].address { size += 1 }
+  size
+}
+
+fn Model.is_finished(self, trace: [Completed]) -> Bool {
+  last = trace.last() else return false
+  if trace.size == @config.width or trace.count(is_branch) == @config.branches { return true }
+
+  opcode = last.word % 256
+  is_loop = opcode is 20..=24 and last.word / 65536 <= last.address
+  match @rule else panic("there are no traces without a rule") {
+    :full => false
+    :half => opcode >= 20 and trace.size >= @config.width.ceil_div(2)
+    :loops => is_loop
+    :calls => opcode >= 25
+    :both => is_loop or opcode >= 25
+    :blocks => opcode >= 20
+  }
+}
+
+// Returns how many of the instructions ahead were supplied.
+fn Model.cycle(edit self, ahead: [Completed]) -> Int {
+  // A write to cached code ends a cycle that comes from the cache.
+  first_write = ahead.find_where(done => @traces.any(trace => is_written(trace, done)))
+  usable = ahead.first_items((first_write else ahead.size) + 1)
+  matched = @traces.map(trace => agreement(trace, usable)).max() else 0
+
+  var supplied = matched, outcome = "miss", is_new_path = false
+  if matched > 0 {
+    best = @traces.find_last_where(trace => agreement(trace, usable) == matched) else panic("found")
+    outcome = if matched == @traces[best].size { "hit" } else { "partial" }
+    is_new_path = outcome == "partial" and matched < usable.size
+    @traces.push(@traces.remove(best))
+  } else {
+    supplied = 1
+    while supplied < ahead.size
+        and ahead[..supplied].count(is_branch) < @config.branches
+        and ahead[supplied].address == (ahead[supplied - 1].address + 4) % 65536 {
+      supplied += 1
+    }
+
+    if @filling is none and @rule is not none { @filling = [] }
+  }
+
+  for done in ahead[..supplied] { @complete(done) }
+  if is_new_path and @filling is none { @filling = copy ahead[..supplied] }
+  @store_finished_trace()
+
+  held = @traces.flat_map(trace => trace)
+  for address in held {
+    @peaks[address] = max(@peaks.get(address) else 0, held.count(other => other == address))
+  }
+
+  duplicates = held.size - Set.of(held).size
+  @cycles.push(ModelCycle { outcome, supplied, held: held.size, duplicates })
+  supplied
+}
+
+fn Model.complete(edit self, done: Completed) {
+  @overwritten += @traces.count(trace => is_written(trace, done))
+  @traces.retain(trace => not is_written(trace, done))
+
+  var trace = copy (@filling else return)
+  if done.word != 1 and not @is_finished(trace) { trace.push(done) }
+  @filling = if is_written(trace.map(step => step.address), done) { none } else { trace }
+}
+
+fn Model.store_finished_trace(edit self) {
+  steps = @filling else return
+  if not @is_finished(steps) { return }
+
+  trace = steps.map(step => step.address)
+  set = trace[0] / 4 % @config.sets
+  rivals = @traces.filter(other => other[0] / 4 % @config.sets == set)
+  if rivals.size == @config.ways {
+    @traces.retain(other => other != rivals[0])
+    @evicted += 1
+  }
+
+  @traces.push(trace)
+  @built += 1
+  @filling = none
+}
