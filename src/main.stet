@@ -3,22 +3,31 @@ import cli
 import io
 import system
 import ./assembler { AssemblyError, Program }
+import ./comparison
 import ./config { Config }
 import ./isa { address_text }
 import ./machine { Image }
 import ./processor { Processor }
+import ./report
+import ./rules { Rule }
 
 // Emulates a machine with a trace cache. A PROGRAM is the machine's bytes, or assembly if its name
 // ends in .asm.
 type Command =
+  | run(program: cli.File, Config, RunOptions)    // run a program, and compare the rules
   | log(program: cli.File, Config)                // list the instructions as they complete
   | assemble(program: cli.File, AssembleOptions)  // save a program's bytes
+
+data RunOptions {
+  rules: List<Rule>,  // compare only the rules that are named
+}
 
 data AssembleOptions {
   out: cli.File,  // where to save them
 }
 
 Command is cli.Cli
+RunOptions is cli.Cli { rules as "-r --rule" }
 AssembleOptions is cli.Cli { out as "-o --out FILE" }
 
 type Failure { exit_code: u8, message: Text }
@@ -47,6 +56,14 @@ fn load(file: cli.File) -> Program {
   }
 
   Program { image: Image.of(bytes) else panic("the read was limited to the size of memory") }
+}
+
+fn run(file: cli.File, config: Config, options: RunOptions) {
+  program = load(file)
+  rules = Rule.all.filter(rule => options.rules.is_empty() or options.rules.has(rule))
+  results = comparison.compare(program.image, config, rules, value => Console.print("{value}"))
+  Console.print(report.report(results).trim_end())
+  fail_if_faulted(results.uncached)
 }
 
 fn log(file: cli.File, config: Config) {
@@ -81,6 +98,7 @@ fn main() -> u8 {
   command = cli.read<Command>("tracecache") catch e { return cli.report(e) }
   {
     match command {
+      :run(file, config, options) => run(file, config, options)
       :log(file, config) => log(file, config)
       :assemble(file, options) => save_bytes(file, options)
     }

@@ -64,3 +64,63 @@ test "a fault is reported after the instructions that did complete" with scenari
     }
   })
 }
+
+// Without the cache this takes 11 cycles. `full` takes 9: after 6 misses it has a trace of three
+// turns of the loop, which hits once and is then partly used. `loops` gets one turn a cycle.
+test "run prints the program's output, and then compares the rules" with scenarios {
+  with_tool(() => {
+    write_file("loop.asm", "li r1, 11\nagain: addi r1, r1, -1\nbne r1, r0, again\nout r1\nhalt")
+    expected = """
+      0
+      The program halted after 25 instructions.
+      The cache has 64 sets of 4 traces, each of up to 16 instructions and 3 branches.
+
+      full    ends a trace only when it's full
+      loops   ends a trace at a backward branch or jump
+
+      rule     per cycle   gain    hit  partial   miss  held  duplicates  wasted  built  evicted  overwritten
+      off           2.27  1.00x
+      full *        2.78  1.22x  11.1%    11.1%  77.8%   8.1         5.8   71.2%      2        0            0
+      loops *       2.08  0.92x  75.0%     0.0%  25.0%   4.8         1.8   37.9%      2        0            0
+
+      per cycle: instructions supplied. held, duplicates: instructions in the cache, on average.
+      * No other rule here is as good in both gain and duplicates, and better in one.
+
+      """
+    expect run_command("run loop.asm -r loops -r full") == CommandResult { stdout: expected }
+  })
+}
+
+test "run reports on a program that faults or is stopped" with scenarios {
+  with_tool(() => {
+    write_file("empty", "")
+    expect run_command("run empty --limit 9") == CommandResult {
+      ..failure(1, "fault at 0x0000: 0x00000000 isn't an instruction"),
+      stdout: "No instruction completed.\n",
+    }
+
+    write_file("zero.asm", "out r0\ndiv r1, r1, r0")
+    faulted = run_command("run zero.asm --limit 9")
+    expect faulted.stdout.starts_with("0\nThe program faulted after 1 instruction.\n")
+    expect faulted.exit_code == 1
+    expect faulted.stderr == "tracecache: fault at 0x0004: division by zero\n"
+
+    stopped = run_command("run countdown.asm --limit 5")
+    expect stopped.stdout.starts_with("3\n2\nThe program was stopped after 5 instructions.\n")
+    expect stopped.exit_code == 0
+  })
+}
+
+test "a size that's out of range is refused" with scenarios {
+  with_tool(() => {
+    for sets in [0, 3, 32768] {
+      expect run_command("run countdown.asm --sets {sets}")
+        == failure(2, "--sets: must be a power of two, up to 16384 (see --help)")
+    }
+
+    for option in ["--ways", "--width", "--branches", "--limit"] {
+      expect run_command("run countdown.asm {option} 0")
+        == failure(2, "{option}: must be at least 1 (see --help)")
+    }
+  })
+}

@@ -1,0 +1,97 @@
+// Lays out a comparison as text.
+import unicode { Align }
+import ./comparison { Comparison, Trial }
+import ./processor { Counts, Processor }
+
+pub fn report(comparison: Comparison) -> Text {
+  if comparison.uncached.counts.instructions == 0 { return "No instruction completed.\n" }
+  "{heading(comparison)}\n{speed_table(comparison)}"
+}
+
+fn heading(comparison: Comparison) -> Text {
+  config = comparison.config
+  ending = match comparison.uncached.stop else panic("a comparison's runs have stopped") {
+    :halted => "halted"
+    :limit_reached => "was stopped"
+    :faulted(_) => "faulted"
+  }
+
+  completed = comparison.uncached.counts.instructions.with_noun("instruction", "instructions")
+  sets = config.sets.with_noun("set", "sets")
+  ways = config.ways.with_noun("trace", "traces")
+  width = config.width.with_noun("instruction", "instructions")
+  branches = config.branches.with_noun("branch", "branches")
+  var text = "The program {ending} after {completed}.\n"
+  text.add("The cache has {sets} of {ways}, each of up to {width} and {branches}.\n\n")
+  for trial in comparison.trials {
+    text.add("{trial.rule.name.pad_end(7)} ends a trace {trial.rule.summary}\n")
+  }
+
+  text
+}
+
+const speed_columns: List<Text> = [
+  "rule", "per cycle", "gain", "hit", "partial", "miss", "held", "duplicates", "wasted", "built",
+  "evicted", "overwritten",
+]
+
+const speed_legend = """
+  per cycle: instructions supplied. held, duplicates: instructions in the cache, on average.
+  * No other rule here is as good in both gain and duplicates, and better in one.
+
+  """
+
+fn speed_table(comparison: Comparison) -> Text {
+  uncached = comparison.uncached.counts
+  var rows: List<List<Text>> = [
+    speed_columns,
+    ["off", per_cycle(uncached), gain(uncached, uncached)],
+  ]
+  for trial in comparison.trials { rows.push(speed_row(trial, comparison)) }
+
+  alignments = List.filled_by(speed_columns.size, at => if at == 0 { Align.left } else { :right })
+  "{unicode.format_table(rows, alignments)}\n{speed_legend}"
+}
+
+fn speed_row(trial: Trial, comparison: Comparison) -> List<Text> {
+  Processor { counts, cache, .. } = trial.processor
+  is_beaten = comparison.trials.any(other => beats(other.processor.counts, counts))
+  [
+    if is_beaten { "{trial.rule.name}" } else { "{trial.rule.name} *" },
+    per_cycle(counts),
+    gain(counts, comparison.uncached.counts),
+    percent(counts.hits, counts.cycles()),
+    percent(counts.partial_hits, counts.cycles()),
+    percent(counts.misses, counts.cycles()),
+    ratio(counts.held, counts.cycles()).to_fixed(1),
+    ratio(counts.duplicates, counts.cycles()).to_fixed(1),
+    if counts.held == 0 { "-" } else { percent(counts.duplicates, counts.held) },
+    cache.built.with_commas(),
+    cache.evicted.with_commas(),
+    cache.overwritten.with_commas(),
+  ]
+}
+
+// Whether `first` is no worse in cycles or in average duplicates, and better in one of them.
+fn beats(first: Counts, second: Counts) -> Bool {
+  (first_cycles, second_cycles) = (first.cycles(), second.cycles())
+  first_waste = i128(first.duplicates) * second_cycles
+  second_waste = i128(second.duplicates) * first_cycles
+  first_cycles <= second_cycles
+    and first_waste <= second_waste
+    and (first_cycles < second_cycles or first_waste < second_waste)
+}
+
+fn per_cycle(counts: Counts) -> Text { ratio(counts.instructions, counts.cycles()).to_fixed(2) }
+
+fn gain(counts: Counts, uncached: Counts) -> Text {
+  "{ratio(uncached.cycles(), counts.cycles()).to_fixed(2)}x"
+}
+
+fn percent(part: Int, whole: Int) -> Text { "{(100.0 * ratio(part, whole)).to_fixed(1)}%" }
+
+fn ratio(part: Int, whole: Int) -> F64 {
+  require whole > 0
+
+  F64(part) / F64(whole)
+}
