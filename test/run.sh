@@ -1,7 +1,23 @@
 #!/bin/sh
-# Runs the built program, $PROGRAM, on real files. It starts in an empty folder.
+# Runs the sample programs on the built emulator, $PROGRAM. It starts in an empty folder.
 set -eu
+programs=$(dirname "$0")/../programs
 
-printf 'li r1, 42\nout r1\nhalt\n' > answer.asm
-"$PROGRAM" assemble answer.asm -o answer.bin
-printf '\013\001\052\000\002\001\000\000\001\000\000\000' | cmp - answer.bin
+# Checks what a sample prints, and that its bytes get the same report as its source.
+check() {
+  name=$1
+  shift
+  "$PROGRAM" run "$programs/$name.asm" > from_source
+  printf '%s\n' "$@" > expected
+  sed '/^The program halted/,$d' from_source | diff expected -
+
+  "$PROGRAM" assemble "$programs/$name.asm" -o "$name.bin"
+  "$PROGRAM" run "$name.bin" > from_bytes
+  sed '/^\* No other/q' from_source > expected
+  sed '/^\* No other/q' from_bytes | diff expected -
+}
+
+check collatz 6171 261
+check fibonacci 46368
+check patch 669
+check sort 41 33214 65484
