@@ -4,7 +4,7 @@ import io
 import system
 import ./assembler { AssemblyError, Program }
 import ./comparison
-import ./config { Config }
+import ./config { Config, Positive }
 import ./isa { address_text }
 import ./machine { Image }
 import ./processor { Processor }
@@ -19,7 +19,8 @@ type Command =
   | assemble(program: cli.File, AssembleOptions)  // save a program's bytes
 
 data RunOptions {
-  rules: List<Rule>,  // compare only the rules that are named
+  rules: List<Rule>,   // compare only the rules that are named
+  top: Positive = 12,  // how many duplicated instructions to list
 }
 
 data AssembleOptions {
@@ -62,7 +63,7 @@ fn run(file: cli.File, config: Config, options: RunOptions) {
   program = load(file)
   rules = Rule.all.filter(rule => options.rules.is_empty() or options.rules.has(rule))
   results = comparison.compare(program.image, config, rules, value => Console.print("{value}"))
-  Console.print(report.report(results).trim_end())
+  Console.print(report.report(results, program.labels, options.top).trim_end())
   fail_if_faulted(results.uncached)
 }
 

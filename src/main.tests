@@ -86,6 +86,12 @@ test "run prints the program's output, and then compares the rules" with scenari
       per cycle: instructions supplied. held, duplicates: instructions in the cache, on average.
       * No other rule here is as good in both gain and duplicates, and better in one.
 
+      Most copies in the cache at once, for 2 of 2 duplicated instructions:
+
+      address  label    instruction         full  loops
+      0x0004   again    addi r1, r1, -1        6      2
+      0x0008   again+4  bne r1, r0, 0x0004     6      2
+
       """
     expect run_command("run loop.asm -r loops -r full") == CommandResult { stdout: expected }
   })

@@ -1,11 +1,14 @@
 // Lays out a comparison as text.
 import unicode { Align }
 import ./comparison { Comparison, Trial }
+import ./config { Positive }
+import ./copies { copies_table }
 import ./processor { Counts, Processor }
 
-pub fn report(comparison: Comparison) -> Text {
+pub fn report(comparison: Comparison, labels: Map<Text, Int>, top: Positive) -> Text {
   if comparison.uncached.counts.instructions == 0 { return "No instruction completed.\n" }
-  "{heading(comparison)}\n{speed_table(comparison)}"
+  "{heading(comparison)}\n{speed_table(comparison)}\n"
+    + copies_table(comparison.trials, labels, top)
 }
 
 fn heading(comparison: Comparison) -> Text {

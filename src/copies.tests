@@ -1,0 +1,38 @@
+import ./assembler
+import ./comparison
+import ./config { Config }
+
+fn table_for(source: Str, top: Positive) -> Text {
+  program = assembler.assemble(source)
+  results = comparison.compare(program.image, Config { limit: 200 }, [:full, :loops], _ => {})
+  copies_table(results.trials, program.labels, top)
+}
+
+// `full` unrolls the first loop three times in each of two traces, and the second, which has no
+// conditional branch, far more.
+const two_loops = """
+          li   r1, 11
+  first:  addi r1, r1, -1
+          bne  r1, r0, first
+  second: addi r2, r2, 1
+          jmp  second
+  """
+
+test "the instructions with the most copies are listed in the program's order" {
+  expect table_for(two_loops, 3) == """
+    Most copies in the cache at once, for 3 of 4 duplicated instructions:
+
+    address  label     instruction      full  loops
+    0x0004   first     addi r1, r1, -1     8      2
+    0x000c   second    addi r2, r2, 1     14      1
+    0x0010   second+4  jmp 0x000c         14      1
+
+    """
+}
+
+expect table_for("halt", 3) == "No instruction was in the cache more than once.\n"
+
+test "an address is named by the last label before it" {
+  labels: Map<Text, Int> = Map.of_pairs([("a", 4), ("b", 4), ("c", 16)])
+  expect [0, 4, 12, 16].map(at => label_for(u16(at), labels)) == ["", "b", "b+8", "c"]
+}
