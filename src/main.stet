@@ -15,12 +15,17 @@ import ./rules { Rule }
 // ends in .asm.
 type Command =
   | run(program: cli.File, Config, RunOptions)    // run a program, and compare the rules
-  | log(program: cli.File, Config)                // list the instructions as they complete
+  | log(program: cli.File, Config, LogOptions)    // list the instructions as they complete
   | assemble(program: cli.File, AssembleOptions)  // save a program's bytes
 
 data RunOptions {
   rules: List<Rule>,   // compare only the rules that are named
   top: Positive = 12,  // how many duplicated instructions to list
+}
+
+data LogOptions {
+  rule: Rule?,   // turn the cache on, with this rule
+  cycles: Bool,  // show where each cycle ends, and what supplied it
 }
 
 data AssembleOptions {
@@ -29,6 +34,7 @@ data AssembleOptions {
 
 Command is cli.Cli
 RunOptions is cli.Cli { rules as "-r --rule" }
+LogOptions is cli.Cli { rule as "-r --rule" }
 AssembleOptions is cli.Cli { out as "-o --out FILE" }
 
 type Failure { exit_code: u8, message: Text }
@@ -67,12 +73,18 @@ fn run(file: cli.File, config: Config, options: RunOptions) {
   fail_if_faulted(results.uncached)
 }
 
-fn log(file: cli.File, config: Config) {
-  var processor = Processor(load(file).image, config, none)
-  processor.run((step, effect) => {
-    output = if effect is :output(value) { "  ; {value}" } else { "" }
-    Console.print("{address_text(step.address)}  {step.instruction}{output}")
-  })
+fn log(file: cli.File, config: Config, options: LogOptions) {
+  var processor = Processor(load(file).image, config, options.rule)
+  while processor.stop is none {
+    cycle = processor.cycle((step, effect) => {
+      output = if effect is :output(value) { "  ; {value}" } else { "" }
+      Console.print("{address_text(step.address)}  {step.instruction}{output}")
+    })
+
+    if options.cycles and cycle.supplied > 0 {
+      Console.print("------  cycle {processor.counts.cycles()}: {cycle.outcome.name}")
+    }
+  }
 
   fail_if_faulted(processor)
 }
@@ -100,7 +112,7 @@ fn main() -> u8 {
   {
     match command {
       :run(file, config, options) => run(file, config, options)
-      :log(file, config) => log(file, config)
+      :log(file, config, options) => log(file, config, options)
       :assemble(file, options) => save_bytes(file, options)
     }
   } catch e {

@@ -130,3 +130,21 @@ test "a size that's out of range is refused" with scenarios {
     }
   })
 }
+
+test "log shows the cycles if it's asked to" with scenarios {
+  with_tool(() => {
+    write_file("spin.asm", "jmp 8\nhalt\njmp 0")
+    expected = """
+      0x0000  jmp 0x0008
+      ------  cycle 1: miss
+      0x0008  jmp 0x0000
+      ------  cycle 2: miss
+      0x0000  jmp 0x0008
+      0x0008  jmp 0x0000
+      ------  cycle 3: hit
+
+      """
+    expect run_command("log spin.asm --limit 4 --rule loops --cycles")
+      == CommandResult { stdout: expected }
+  })
+}

@@ -21,3 +21,9 @@ check collatz 6171 261
 check fibonacci 46368
 check patch 669
 check sort 41 33214 65484
+
+# The sieve that rewrites itself completes the same instructions under every rule.
+"$PROGRAM" log patch.bin > uncached
+for rule in full half loops calls both blocks; do
+  "$PROGRAM" log patch.bin --rule "$rule" | cmp uncached -
+done
