@@ -81,15 +81,21 @@ pub fn Cache.insert(edit self, take trace: Trace) {
   @built += 1
 }
 
-// Removes every trace that contains the word at this address.
+// Removes every trace that contains the word at this address. Such a trace usually starts nearby,
+// so the search works outward from the address's own set, until the census has no copy left.
 pub fn Cache.invalidate(edit self, address: Address) {
-  for set in 0..@sets.size {
-    if not @holds(address) { return }
-    for way in reverse 0..@sets[set].size {
-      if @sets[set][way].any(step => step.address == address) {
-        @census.remove(@sets[set].remove(way))
-        @overwritten += 1
-      }
+  var offset = 0
+  while @holds(address) {
+    @invalidate_in((@set_for(address) + offset).floor_mod(@sets.size), address)
+    offset = if offset < 0 { -offset } else { -offset - 1 }
+  }
+}
+
+fn Cache.invalidate_in(edit self, set: Size, address: Address) {
+  for way in reverse 0..@sets[set].size {
+    if @sets[set][way].any(step => step.address == address) {
+      @census.remove(@sets[set].remove(way))
+      @overwritten += 1
     }
   }
 }

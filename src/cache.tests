@@ -51,3 +51,9 @@ test "the census counts copies within a trace and across traces, and remembers t
   expect cache.census.held == 2 and cache.census.duplicates == 0
   expect cache.census.peak_of(4)?.copies == 3 and cache.census.peak_of(12) is none
 }
+
+test "a write reaches a trace in any set" {
+  var cache = cache_with(8, 1, [[u16(4 * each(0..8)), 100]])
+  cache.invalidate(100)
+  expect cache.paths().is_empty()
+}

@@ -173,6 +173,6 @@ inline fn Processor.supply_from_cache(
 }
 
 fn invalidate(edit cache: Cache, edit fill: FillUnit, address: Address) {
-  if cache.holds(address) { cache.invalidate(address) }
+  cache.invalidate(address)
   fill.invalidate(address)
 }
