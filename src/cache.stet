@@ -1,6 +1,6 @@
 // A set-associative cache of traces. Several traces may start at one address, if they go on along
 // different paths.
-import ./census { Census }
+import ./census { Census, copies_in }
 import ./config { Positive, SetCount }
 import ./isa { Address, Step }
 
@@ -20,6 +20,25 @@ pub type Cache {
   pub readonly evicted: Int = 0,
   pub readonly overwritten: Int = 0,
 } where sets.size.is_power_of_two()
+  // No set has more traces than it has ways.
+  claim every traces in @sets { traces.size <= @ways }
+
+  // The census counts exactly the copies that are in the traces.
+  claim every address: Address {
+    @census.copies_of(address) == @sets.sum(traces => copies_in_set(traces, address))
+  }
+
+spec fn copies_in_set(traces: [Trace], address: Address) -> Int {
+  traces.sum(trace => copies_in(trace, address))
+}
+
+pub spec fn Cache.has(self, trace: Trace) -> Bool {
+  any traces in @sets { traces.has(trace) }
+}
+
+pub spec fn contains(steps: [Step], address: Address) -> Bool {
+  any step in steps { step.address == address }
+}
 
 pub fn Cache.new(sets: SetCount, ways: Positive) -> Cache {
   Cache { sets: List.filled(sets, []), ways }
@@ -30,7 +49,15 @@ fn Cache.set_for(self, start: Address) -> Size { Int(start / 4) & (@sets.size - 
 pub fn Cache.trace(self, place: Place) -> [Step] { @sets[place.set][place.way] }
 
 // Whether any trace contains the word at this address.
-pub fn Cache.holds(self, address: Address) -> Bool { @census.copies_of(address) > 0 }
+pub fn Cache.holds(self, address: Address) -> Bool {
+  claim if not result {
+    every trace: Trace {
+      if @has(trace) { not contains(trace, address) }
+    }
+  }
+
+  @census.copies_of(address) > 0
+}
 
 // Finds the most recently used trace that starts at this address.
 pub fn Cache.find(self, start: Address) -> Place? {
@@ -64,12 +91,19 @@ fn is_same_path(first: [Step], second: [Step]) -> Bool {
 }
 
 pub fn Cache.mark_used(edit self, place: Place) {
+  claim every trace: Trace { @has(trace) == (old self).has(trace) }
+
   edit traces = @sets[place.set]
   for way in reverse 0..place.way { traces.swap(way, way + 1) }
 }
 
 // If the trace's set is full, it replaces the one that was used least recently.
 pub fn Cache.insert(edit self, take trace: Trace) {
+  claim @has(old trace)
+  claim every other: Trace {
+    if @has(other) { other == old trace or (old self).has(other) }
+  }
+
   edit traces = @sets[@set_for(trace[0].address)]
   if traces.size == @ways {
     @census.remove(traces.remove(@ways - 1))
@@ -84,15 +118,32 @@ pub fn Cache.insert(edit self, take trace: Trace) {
 // Removes every trace that contains the word at this address. Such a trace usually starts nearby,
 // so the search works outward from the address's own set, until the census has no copy left.
 pub fn Cache.invalidate(edit self, address: Address) {
+  claim every trace: Trace {
+    @has(trace) == ((old self).has(trace) and not contains(trace, address))
+  }
+
   var offset = 0
   while @holds(address) {
+    invariant @has_lost_only(old self, address)
+
     @invalidate_in((@set_for(address) + offset).floor_mod(@sets.size), address)
     offset = if offset < 0 { -offset } else { -offset - 1 }
   }
 }
 
+// Whether the only change since `before` is that some traces that contain the address have gone.
+spec fn Cache.has_lost_only(self, before: Cache, address: Address) -> Bool {
+  every trace: Trace {
+    if @has(trace) { before.has(trace) } else { not before.has(trace) or contains(trace, address) }
+  }
+}
+
 fn Cache.invalidate_in(edit self, set: Size, address: Address) {
+  claim @has_lost_only(old self, address)
+
   for way in reverse 0..@sets[set].size {
+    invariant @has_lost_only(old self, address)
+
     if @sets[set][way].any(step => step.address == address) {
       @census.remove(@sets[set].remove(way))
       @overwritten += 1

@@ -13,6 +13,12 @@ pub type Census {
   pub readonly held: Int = 0,        // Every copy of every instruction.
   pub readonly duplicates: Int = 0,  // Those beyond the first at each address.
 }
+  claim @held == @copies.sum()
+  claim @duplicates == @copies.sum(copies => max(copies - 1, 0))
+
+pub spec fn copies_in(steps: [Step], address: Address) -> Int {
+  steps.count(step => step.address == address)
+}
 
 pub fn Census.new() -> Census { Census {} }
 
@@ -22,7 +28,15 @@ pub fn Census.copies_of(self, address: Address) -> Int { @copies[address / 4] }
 pub fn Census.peak_of(self, address: Address) -> Peak? { @peaks[address / 4] }
 
 pub fn Census.add(edit self, steps: [Step]) {
-  for step in steps {
+  claim every address: Address {
+    @copies_of(address) == (old self).copies_of(address) + copies_in(steps, address)
+  }
+
+  for at, step in steps {
+    invariant every address: Address {
+      @copies_of(address) == (old self).copies_of(address) + copies_in(steps[..at], address)
+    }
+
     word = step.address / 4
     copies = @copies[word] + 1
     @copies[word] = copies
@@ -35,7 +49,15 @@ pub fn Census.add(edit self, steps: [Step]) {
 }
 
 pub fn Census.remove(edit self, steps: [Step]) {
-  for step in steps {
+  claim every address: Address {
+    @copies_of(address) == (old self).copies_of(address) - copies_in(steps, address)
+  }
+
+  for at, step in steps {
+    invariant every address: Address {
+      @copies_of(address) == (old self).copies_of(address) - copies_in(steps[..at], address)
+    }
+
     word = step.address / 4
     @duplicates -= Int(@copies[word] > 1)
     @copies[word] -= 1
