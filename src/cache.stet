@@ -41,10 +41,16 @@ pub spec fn contains(steps: [Step], address: Address) -> Bool {
 }
 
 pub fn Cache.new(sets: SetCount, ways: Positive) -> Cache {
+  claim every trace: Trace { not result.has(trace) }
+
   Cache { sets: List.filled(sets, []), ways }
 }
 
 fn Cache.set_for(self, start: Address) -> Size { Int(start / 4) & (@sets.size - 1) }
+
+pub spec fn Cache.is_filled(self, place: Place) -> Bool {
+  place.set < @sets.size and place.way < @sets[place.set].size
+}
 
 pub fn Cache.trace(self, place: Place) -> [Step] { @sets[place.set][place.way] }
 
@@ -61,6 +67,8 @@ pub fn Cache.holds(self, address: Address) -> Bool {
 
 // Finds the most recently used trace that starts at this address.
 pub fn Cache.find(self, start: Address) -> Place? {
+  claim if result is some(found) { @is_filled(found) and @trace(found)[0].address == start }
+
   set = @set_for(start)
   Place { set, way: try @sets[set].find_where(trace => trace[0].address == start) }
 }
@@ -68,6 +76,10 @@ pub fn Cache.find(self, start: Address) -> Place? {
 // The real path followed a trace for `used` steps, and then left it for `next`. This finds a trace
 // that goes the same way. Those before `place` in the set have already been ruled out.
 pub fn Cache.find_other_path(self, place: Place, used: Size, next: Address) -> Place? {
+  claim if result is some(found) {
+    @is_filled(found) and @trace(found).size > used and @trace(found)[used].address == next
+  }
+
   traces = @sets[place.set]
   path = traces[place.way][..used]
   for way in place.way + 1..traces.size {

@@ -1,5 +1,5 @@
 // The fill unit builds one trace at a time, out of instructions that have completed.
-import ./cache { Trace }
+import ./cache { Trace, contains }
 import ./config { Config }
 import ./isa { Address, Step }
 import ./rules { Rule }
@@ -21,10 +21,12 @@ pub fn FillUnit.start(edit self) {
   if @state is :idle and @rule is not none { @state = :collecting }
 }
 
-pub fn FillUnit.is_collecting(self) -> Bool { @state is :collecting }
+fn FillUnit.is_collecting(self) -> Bool { @state is :collecting }
 
 // Adds a completed instruction to the trace, if one is being collected.
 pub fn FillUnit.add(edit self, step: Step) {
+  claim @steps == old @steps or @steps == old @steps + [step]
+
   if @is_collecting() and @rule is some(rule) {
     @steps.push(step)
     @branches += Int(step.instruction.is_branch())
@@ -33,12 +35,31 @@ pub fn FillUnit.add(edit self, step: Step) {
   }
 }
 
+pub fn FillUnit.add_all(edit self, steps: [Step]) {
+  claim every step in @steps { (old @steps).has(step) or steps.has(step) }
+
+  if not @is_collecting() { return }
+  for step in steps {
+    invariant every added in @steps { (old @steps).has(added) or steps.has(added) }
+
+    @add(step)
+  }
+}
+
 // Gives up the trace if it contains the word at this address.
 pub fn FillUnit.invalidate(edit self, address: Address) {
+  claim @steps == if contains(old @steps, address) { [] } else { old @steps }
+
   if @steps.any(step => step.address == address) { @reset() }
 }
 
 pub fn FillUnit.take_finished(edit self) -> Trace? {
+  claim if result is some(trace) {
+    trace == old @steps and @steps == []
+  } else {
+    @steps == old @steps
+  }
+
   if @state is not :finished { return none }
   trace = Trace.of(copy @steps) else panic("only adding a step finishes a trace")
   @reset()

@@ -1,7 +1,7 @@
 // The machine as a program sees it: registers, memory and the program counter. It knows nothing
 // about fetching, so a fetch unit can only affect it by the instructions that it passes to
 // `execute`.
-import ./isa { Address, Instruction, Register, memory_bytes, memory_words }
+import ./isa { Address, Instruction, Register, Step, memory_bytes, memory_words }
 
 // `call` leaves the return address here, and `ret` jumps to it.
 const link_register = 15
@@ -47,6 +47,11 @@ pub fn Machine.new(image: Image) -> Machine {
 // Addresses have 16 bits, so the last word of memory is followed by the first.
 pub fn next_address(address: Address) -> Address { address +% 4 }
 
+// Whether the step's instruction is the one that memory has at its address.
+pub spec fn is_current(step: Step, memory: Memory) -> Bool {
+  isa.decode(memory[step.address / 4]) == step.instruction
+}
+
 // Reads the next instruction from memory, and decodes it.
 pub fn Machine.fetch(self) -> Instruction {
   word = @memory[@pc / 4]
@@ -55,6 +60,17 @@ pub fn Machine.fetch(self) -> Instruction {
 
 // An instruction that faults changes nothing. Arithmetic wraps at 32 bits, and addresses at 16.
 pub inline fn Machine.execute(edit self, instruction: Instruction) -> Effect {
+  // Wherever it was fetched from, only the instruction that memory now has at the program counter
+  // can be executed. This is what keeps a cache from changing what a program does.
+  proved require isa.decode(@memory[@pc / 4]) == instruction
+
+  claim if fails { self == old self }
+
+  // Every write to memory is reported, so that a cache can drop its copies.
+  claim every other: Address {
+    (succeeds and result == :stored(other)) or @memory[other / 4] == (old @memory)[other / 4]
+  }
+
   a = @registers[instruction.a]
   b = @registers[instruction.b]
   c = @registers[instruction.c()]

@@ -1,10 +1,10 @@
 // Runs a program one fetch cycle at a time, and counts what the fetch unit supplied. The
 // instructions that come from a trace are run as they were stored, without reading memory again.
-import ./cache { Cache, Place }
+import ./cache { Cache, Place, Trace, contains }
 import ./config { Config }
 import ./fill { FillUnit }
 import ./isa { Address, Step }
-import ./machine { Effect, Fault, Image, Machine, next_address }
+import ./machine { Effect, Fault, Image, Machine, Memory, is_current, next_address }
 import ./rules { Rule }
 
 pub type Stop = halted | limit_reached | faulted(Fault)
@@ -35,6 +35,18 @@ pub type Processor {
   pub readonly counts: Counts = Counts {},
   pub readonly stop: Stop? = none,
 }
+  // No stored instruction is out of date, in the cache or in the trace that's being built.
+  claim is_up_to_date(@cache, @fill, @machine.memory)
+
+spec fn is_up_to_date(cache: Cache, fill: FillUnit, memory: Memory) -> Bool {
+  are_current(fill.steps, memory) and every trace: Trace {
+    if cache.has(trace) { are_current(trace, memory) }
+  }
+}
+
+spec fn are_current(steps: [Step], memory: Memory) -> Bool {
+  every step in steps { is_current(step, memory) }
+}
 
 // With no rule, the cache is off.
 pub fn Processor.new(image: Image, config: Config, rule: Rule?) -> Processor {
@@ -59,10 +71,14 @@ pub inline fn Processor.cycle(edit self, on_complete: fn(Step, Effect)) -> Cycle
     @supply_from_memory(@room(), on_complete)
   }
 
-  if @fill.take_finished() is some(trace) { @cache.insert(trace) }
+  @store_finished_trace()
   if cycle.supplied > 0 { @count(cycle) }
   if @stop is none and @config.limit == @counts.instructions { @stop = :limit_reached }
   cycle
+}
+
+fn Processor.store_finished_trace(edit self) {
+  if @fill.take_finished() is some(trace) { @cache.insert(trace) }
 }
 
 // How many instructions the next cycle may supply.
@@ -91,6 +107,8 @@ inline fn Processor.supply_from_memory(
   @fill.start()
   var supplied: Size = 0, branches = 0
   while supplied < room and branches < @config.branches {
+    invariant is_up_to_date(@cache, @fill, @machine.memory)
+
     step = Step {
       address: @machine.pc,
       instruction: @machine.fetch() catch fault {
@@ -129,9 +147,15 @@ inline fn Processor.supply_from_cache(
   room: Int,
   on_complete: fn(Step, Effect),
 ) -> Cycle {
+  proved require @cache.is_filled(first)
+
   var place = first, trace = @cache.trace(first), used: Size = 0
   var overwritten: Address? = none, has_left_path = false
   while used < trace.size and used < room {
+    invariant is_up_to_date(@cache, @fill, @machine.memory)
+    invariant @cache.is_filled(place) and trace == @cache.trace(place) and overwritten is none
+    invariant are_current(trace, @machine.memory)
+
     if trace[used].address != @machine.pc {
       place = @cache.find_other_path(place, used, @machine.pc) else {
         has_left_path = true
@@ -162,9 +186,7 @@ inline fn Processor.supply_from_cache(
 
   // The path that no trace had becomes a new one, which repeats the steps that were used.
   if has_left_path { @fill.start() }
-  if @fill.is_collecting() {
-    for step in trace[..used] { @fill.add(step) }
-  }
+  @fill.add_all(trace[..used])
 
   outcome: Outcome = if used == trace.size { :hit } else { :partial }
   @cache.mark_used(place)
@@ -173,6 +195,12 @@ inline fn Processor.supply_from_cache(
 }
 
 fn invalidate(edit cache: Cache, edit fill: FillUnit, address: Address) {
+  claim every trace: Trace {
+    if cache.has(trace) { (old cache).has(trace) and not contains(trace, address) }
+  }
+
+  claim every step in fill.steps { (old fill.steps).has(step) and step.address != address }
+
   cache.invalidate(address)
   fill.invalidate(address)
 }
