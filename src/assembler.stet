@@ -6,6 +6,8 @@
 import ./isa { Instruction, Op, Register, memory_bytes }
 import ./machine { Image }
 
+must only panic explicitly
+
 // The labels are in order of address. A program that was read as bytes has none.
 pub data Program { image: Image, labels: Map<Text, Int> = Map() }
 

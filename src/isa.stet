@@ -7,6 +7,8 @@
 //
 // Bits that an instruction doesn't use must be 0, so each instruction has just one encoding.
 
+must not panic
+
 pub const memory_bytes = 1 << 16
 pub const memory_words = memory_bytes / 4
 

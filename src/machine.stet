@@ -3,6 +3,8 @@
 // `execute`.
 import ./isa { Address, Instruction, Register, Step, memory_bytes, memory_words }
 
+must not panic
+
 // `call` leaves the return address here, and `ret` jumps to it.
 const link_register = 15
 
