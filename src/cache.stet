@@ -136,8 +136,6 @@ pub fn Cache.invalidate(edit self, address: Address) {
 
   var offset = 0
   while @holds(address) {
-    invariant @has_lost_only(old self, address)
-
     @invalidate_in((@set_for(address) + offset).floor_mod(@sets.size), address)
     offset = if offset < 0 { -offset } else { -offset - 1 }
   }
@@ -154,8 +152,6 @@ fn Cache.invalidate_in(edit self, set: Size, address: Address) {
   claim @has_lost_only(old self, address)
 
   for way in reverse 0..@sets[set].size {
-    invariant @has_lost_only(old self, address)
-
     if @sets[set][way].any(step => step.address == address) {
       @census.remove(@sets[set].remove(way))
       @overwritten += 1

@@ -39,11 +39,7 @@ pub fn FillUnit.add_all(edit self, steps: [Step]) {
   claim every step in @steps { (old @steps).has(step) or steps.has(step) }
 
   if not @is_collecting() { return }
-  for step in steps {
-    invariant every added in @steps { (old @steps).has(added) or steps.has(added) }
-
-    @add(step)
-  }
+  for step in steps { @add(step) }
 }
 
 // Gives up the trace if it contains the word at this address.
