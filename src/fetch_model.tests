@@ -1,7 +1,7 @@
 // A slow model of the fetch unit, written from README.md. It's given the whole path in advance, and
 // keeps its traces in one list of addresses. It shares no code with the emulator.
 import ./config { Config }
-import ./reference { Completed }
+import ./reference { Completed, Execution }
 import ./rules { Rule }
 
 // A cycle, and the state of the cache after it.
@@ -19,11 +19,17 @@ pub data Model {
   overwritten: Int = 0,
 }
 
-pub fn simulate_fetch(path: [Completed], config: Config, rule: Rule?) -> Model {
-  var model = Model { config, rule }, at = 0
-  while at < path.size {
-    at += model.cycle(path[at..min(at + config.width, path.size)])
+// A faulting instruction is on the path, and is fetched like any other, but is never supplied.
+const faulting_word = 0
+
+pub fn simulate_fetch(execution: Execution, config: Config, rule: Rule?) -> Model {
+  var path = copy execution.completed
+  if execution.faulted_at is some(address) {
+    path.push(Completed { address, word: faulting_word, next: address, written: [], output: none })
   }
+
+  var model = Model { config, rule }, at = 0
+  while at < path.size { at += model.cycle(path[at..].first_items(config.width)) }
 
   model
 }
@@ -56,30 +62,32 @@ fn Model.is_finished(self, trace: [Completed]) -> Bool {
   }
 }
 
-// Returns how many of the instructions ahead were supplied.
+// Returns how many of the instructions ahead were fetched.
 fn Model.cycle(edit self, ahead: [Completed]) -> Int {
   // A write to cached code ends a cycle that comes from the cache.
   first_write = ahead.find_where(done => @traces.any(trace => is_written(trace, done)))
   usable = ahead.first_items((first_write else ahead.size) + 1)
   matched = @traces.map(trace => agreement(trace, usable)).max() else 0
 
-  var supplied = matched, outcome = "miss", is_new_path = false
+  var fetched = matched, outcome = "miss", is_new_path = false
   if matched > 0 {
     best = @traces.find_last_where(trace => agreement(trace, usable) == matched) else panic("found")
-    outcome = if matched == @traces[best].size { "hit" } else { "partial" }
+    is_whole = matched == @traces[best].size and ahead[matched - 1].word != faulting_word
+    outcome = if is_whole { "hit" } else { "partial" }
     is_new_path = outcome == "partial" and matched < usable.size
     @traces.push(@traces.remove(best))
   } else {
-    supplied = 1
-    while supplied < ahead.size
-        and ahead[..supplied].count(is_branch) < @config.branches
-        and ahead[supplied].address == (ahead[supplied - 1].address + 4) % 65536 {
-      supplied += 1
+    fetched = 1
+    while fetched < ahead.size
+        and ahead[..fetched].count(is_branch) < @config.branches
+        and ahead[fetched].address == (ahead[fetched - 1].address + 4) % 65536 {
+      fetched += 1
     }
 
     if @filling is none and @rule is not none { @filling = [] }
   }
 
+  supplied = ahead[..fetched].count(done => done.word != faulting_word)
   for done in ahead[..supplied] { @complete(done) }
   if is_new_path and @filling is none { @filling = copy ahead[..supplied] }
   @store_finished_trace()
@@ -91,7 +99,7 @@ fn Model.cycle(edit self, ahead: [Completed]) -> Int {
 
   duplicates = held.size - Set.of(held).size
   @cycles.push(ModelCycle { outcome, supplied, held: held.size, duplicates })
-  supplied
+  fetched
 }
 
 fn Model.complete(edit self, done: Completed) {

@@ -136,6 +136,22 @@ test "an instruction in a trace can fault" {
   expect story(source, :loops) == "miss 4, miss 3, hit 3, partial 1"
 }
 
+test "a fault at any place in a trace ends the cycle as the slow model says" {
+  faulting = each("div r2, r1, r1", "lw r2, 0(r3)", "jr r3")
+  source = """
+           li   r1, 9
+    again: addi r1, r1, -1
+           addi r3, r1, -1
+           shr  r3, r3, 31
+           addi r3, r3, last
+           {faulting}
+    last:  jmp  again
+    """
+  config = Config { width: each(1..=7), limit: 300 }
+  processor = expect_same_cycles(assembler.assemble(source).image, config, each(Rule.full, :loops))
+  expect processor.stop is some(:faulted(_)) and processor.counts.instructions == 53
+}
+
 // The caches are small, so that traces compete for room.
 data Hardware { set_bits: Small, ways: Small, width: Width, branches: Small }
 type Small = Int where 1 <= it <= 4
@@ -154,7 +170,8 @@ fn expect_same_instructions(image: Image, config: Config, rule: Rule?) {
 
   expected = reference.execute(image, config.limit else panic("a random program may not halt"))
   expect completed == expected.completed.map(done => (done.address, done.word, done.output))
-  expect (processor.stop is some(:faulted(_))) == expected.is_faulted
+  is_faulted = processor.stop is some(:faulted(_))
+  expect expected.faulted_at == if is_faulted { Int(processor.machine.pc) } else { none }
   expect processor.counts.instructions == completed.size
 }
 
@@ -179,10 +196,9 @@ test "a trace may run from the last word of memory into the first" {
 
 // Returns the processor after its run.
 fn expect_same_cycles(image: Image, config: Config, rule: Rule?) -> Processor {
-  // The model has no faults, so a run that would end in one is stopped just before it.
-  path =
-    reference.execute(image, config.limit else panic("a random program may not halt")).completed
-  var processor = Processor(image, Config { ..config, limit: path.size }, rule)
+  execution = reference.execute(image, config.limit else panic("a random program may not halt"))
+  path = execution.completed
+  var processor = Processor(image, config, rule)
   var cycles = List<ModelCycle>()
   while processor.stop is none {
     cycle = processor.cycle((_, _) => {})
@@ -195,15 +211,18 @@ fn expect_same_cycles(image: Image, config: Config, rule: Rule?) -> Processor {
     })
   }
 
-  model = fetch_model.simulate_fetch(path, config, rule)
+  model = fetch_model.simulate_fetch(execution, config, rule)
   expect cycles == model.cycles
+
+  // A fetch whose first instruction faults isn't counted.
+  counted = cycles.filter(cycle => cycle.supplied > 0)
   expect processor.counts == Counts {
     instructions: path.size,
-    hits: cycles.count(cycle => cycle.outcome == "hit"),
-    partial_hits: cycles.count(cycle => cycle.outcome == "partial"),
-    misses: cycles.count(cycle => cycle.outcome == "miss"),
-    held: cycles.sum(cycle => cycle.held),
-    duplicates: cycles.sum(cycle => cycle.duplicates),
+    hits: counted.count(cycle => cycle.outcome == "hit"),
+    partial_hits: counted.count(cycle => cycle.outcome == "partial"),
+    misses: counted.count(cycle => cycle.outcome == "miss"),
+    held: counted.sum(cycle => cycle.held),
+    duplicates: counted.sum(cycle => cycle.duplicates),
   }
 
   cache = processor.cache
@@ -227,9 +246,9 @@ test "every cycle is as the slow model says" (seed: u64, hardware: Hardware, rul
 }
 
 // Without this, a change to the generator could leave the tests above with nothing to find.
-test "the random programs reach partial hits, evictions and overwritten traces" {
+test "the random programs reach partial hits, evictions, overwritten traces and faults" {
   set_time_limit(120s)
-  var partial_hits = 0, evicted = 0, overwritten = 0
+  var partial_hits = 0, evicted = 0, overwritten = 0, cached_faults = 0, other_faults = 0
   for seed in 0..120 {
     config = Config { sets: 2, ways: 3, width: 8, limit: 300 }
     image = reference.random_program(u64(seed))
@@ -238,7 +257,15 @@ test "the random programs reach partial hits, evictions and overwritten traces" 
     partial_hits += Int(processor.counts.partial_hits > 5)
     evicted += Int(processor.cache.evicted > 5)
     overwritten += Int(processor.cache.overwritten > 5)
+    if processor.stop is some(:faulted(_)) {
+      if processor.cache.holds(processor.machine.pc) {
+        cached_faults += 1
+      } else {
+        other_faults += 1
+      }
+    }
   }
 
   expect partial_hits >= 20 and evicted >= 10 and overwritten >= 20
+  expect cached_faults >= 5 and other_faults >= 5
 }

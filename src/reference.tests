@@ -5,8 +5,8 @@ import random
 // One completed instruction. `written` has the addresses of the bytes that it stored.
 pub data Completed { address: Int, word: Int, next: Int, written: List<Int>, output: Int? }
 
-// `is_faulted` says that the instruction after these couldn't complete.
-pub data Execution { completed: List<Completed>, is_faulted: Bool }
+// `faulted_at` is the address of the instruction after these, if it couldn't complete.
+pub data Execution { completed: List<Completed>, faulted_at: Int? }
 
 type Interpreter { memory: Map<Int, Int> = Map(), registers: [Int; 16] = [0; 16] }
 
@@ -14,13 +14,13 @@ pub fn execute(image: [u8], limit: Int) -> Execution {
   var interpreter = Interpreter {}, completed = List<Completed>(), address = 0
   for at, byte in image { interpreter.memory[at] = byte }
   while completed.size < limit {
-    done = interpreter.step(address) else return Execution { completed, is_faulted: true }
+    done = interpreter.step(address) else return Execution { completed, faulted_at: address }
     completed.push(done)
     if done.word == 1 { break }
     address = done.next
   }
 
-  Execution { completed, is_faulted: false }
+  Execution { completed, faulted_at: none }
 }
 
 fn signed(n: Int, bits: Int) -> Int {
@@ -130,7 +130,7 @@ fn random_piece(edit rng: random.Rng, at: Int, size: Int) -> List<u32> {
   code = 4 * rng.below(size)
   onward = 4 * min(at + rng.between(3, 7), size)
   target = if rng.chance(0.9) { onward } else { code }
-  match rng.below(100) {
+  match rng.below(102) {
     0..=11 => [word_of(rng.between(3, 10), 7, b, c), word_of(2, 7, 0, 0)]
     12..=23 => [word_of(12, a, a, rng.below(65536))]
     24..=28 => [word_of(rng.between(13, 15), 7, b, rng.below(32)), word_of(2, 7, 0, 0)]
@@ -152,6 +152,9 @@ fn random_piece(edit rng: random.Rng, at: Int, size: Int) -> List<u32> {
     ]
     92 => [word_of(19, a, 0, code + rng.below(4))]
     93..=98 => [word_of(rng.between(16, 19), 7, b * Int(rng.chance(0.1)), 1000 + 4 * c)]
+
+    // This divides by zero now and then, so it's usually in a trace by the time that it faults.
+    99..=100 => [word_of(13, 5, a, 0x70), word_of(6, 7, b, 5)]
     else => [word_of(1, 0, 0, 0)]
   }
 }
