@@ -57,3 +57,11 @@ test "a write reaches a trace in any set" {
   cache.invalidate(100)
   expect cache.paths().is_empty()
 }
+
+test "a write reaches the sets at both ends of the largest cache, and the furthest from it" {
+  places: [Address] = [0, 4, 0x7ffc, 0x8000, 0x8004, 0xfffc]
+  written = each(places)
+  var cache = cache_with(16384, 1, [[each(places), written], [8]])
+  cache.invalidate(written)
+  expect cache.paths() == [[8]]
+}

@@ -4,8 +4,14 @@ import ./config { Config }
 import ./reference { Completed, Execution }
 import ./rules { Rule }
 
-// A cycle, and the state of the cache after it.
-pub data ModelCycle { outcome: Text, supplied: Int, held: Int, duplicates: Int }
+// A cycle, and the state of the cache after it. The traces are by set, and then most recent first.
+pub data ModelCycle {
+  outcome: Text,
+  supplied: Int,
+  traces: List<List<Int>>,
+  held: Int,
+  duplicates: Int,
+}
 
 pub data Model {
   config: Config,
@@ -45,6 +51,8 @@ fn agreement(trace: [Int], ahead: [Completed]) -> Int {
   while size < trace.size and size < ahead.size and trace[size] == ahead[size].address { size += 1 }
   size
 }
+
+fn Model.set_of(self, trace: [Int]) -> Int { trace[0] / 4 % @config.sets }
 
 fn Model.is_finished(self, trace: [Completed]) -> Bool {
   last = trace.last() else return false
@@ -98,7 +106,8 @@ fn Model.cycle(edit self, ahead: [Completed]) -> Int {
   }
 
   duplicates = held.size - Set.of(held).size
-  @cycles.push(ModelCycle { outcome, supplied, held: held.size, duplicates })
+  traces = @traces.reversed().sorted_by(trace => @set_of(trace))
+  @cycles.push(ModelCycle { outcome, supplied, traces, held: held.size, duplicates })
   fetched
 }
 
@@ -116,8 +125,7 @@ fn Model.store_finished_trace(edit self) {
   if not @is_finished(steps) { return }
 
   trace = steps.map(step => step.address)
-  set = trace[0] / 4 % @config.sets
-  rivals = @traces.filter(other => other[0] / 4 % @config.sets == set)
+  rivals = @traces.filter(other => @set_of(other) == @set_of(trace))
   if rivals.size == @config.ways {
     @traces.retain(other => other != rivals[0])
     @evicted += 1

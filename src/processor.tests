@@ -192,12 +192,32 @@ test "a trace may run from the last word of memory into the first" {
   image.store_le32(0, 0xfffc_0018)       // jmp 0xfffc
   image.store_le32(0xfffc, 0x0001_110c)  // addi r1, r1, 1
   expect_same_instructions(image, Config { limit: 100 }, :full)
+  _ = expect_same_cycles(image, Config { sets: each(1, 16384), limit: 100 }, :full)
+}
+
+// The addresses in each trace of these sets, once it's checked that the cache should hold it.
+fn checked_traces(cache: Cache, sets: [Int], config: Config) -> List<List<Int>> {
+  var paths = List<List<Int>>()
+  for set in sets {
+    for trace in cache.sets[set] {
+      // No room goes to a trace that another one makes useless, or that a cycle couldn't supply.
+      expect cache.sets[set].count(other => other.first_items(trace.size) == trace) == 1
+      expect trace.size <= config.width
+      expect trace.count(step => step.instruction.is_branch()) <= config.branches
+      paths.push(trace.map(step => Int(step.address)))
+    }
+  }
+
+  paths
 }
 
 // Returns the processor after its run.
 fn expect_same_cycles(image: Image, config: Config, rule: Rule?) -> Processor {
   execution = reference.execute(image, config.limit else panic("a random program may not halt"))
   path = execution.completed
+
+  // To stay quick, this looks only at the sets that the path selects. `held` covers the others.
+  sets = Set.of(path.map(done => done.address / 4 % config.sets)).keys().sorted()
   var processor = Processor(image, config, rule)
   var cycles = List<ModelCycle>()
   while processor.stop is none {
@@ -206,6 +226,7 @@ fn expect_same_cycles(image: Image, config: Config, rule: Rule?) -> Processor {
     cycles.push(ModelCycle {
       outcome: cycle.outcome.name,
       supplied: cycle.supplied,
+      traces: checked_traces(processor.cache, sets, config),
       held: census.held,
       duplicates: census.duplicates,
     })
@@ -230,12 +251,6 @@ fn expect_same_cycles(image: Image, config: Config, rule: Rule?) -> Processor {
     == (model.built, model.evicted, model.overwritten)
   for done in path {
     expect cache.census.peak_of(u16(done.address))?.copies == model.peaks.get(done.address)
-  }
-
-  // No room goes to a trace that another one makes useless, or that a cycle couldn't supply.
-  for trace in model.traces {
-    expect model.traces.count(other => other.first_items(trace.size) == trace) == 1
-    expect trace.size <= config.width
   }
 
   processor
@@ -268,4 +283,32 @@ test "the random programs reach partial hits, evictions, overwritten traces and 
 
   expect partial_hits >= 20 and evicted >= 10 and overwritten >= 20
   expect cached_faults >= 5 and other_faults >= 5
+}
+
+type SetBits = Int where 0 <= it <= 14
+
+test "a program that's spread over memory runs as the models say, with any number of sets" (
+  seed: u64,
+  hardware: Hardware,
+  set_bits: SetBits,
+  rule: Rule,
+) {
+  image = reference.scattered_program(seed)
+  config = Config { ..hardware.config(), sets: 1 << set_bits }
+  expect_same_instructions(image, config, rule)
+  _ = expect_same_cycles(image, config, rule)
+}
+
+test "the scattered programs overwrite traces in caches of every size" {
+  set_time_limit(120s)
+  set_bits = each(0..=14)
+  var overwritten = 0
+  for index in 0..18 {
+    rule = Rule.all[index % 6]
+    image = reference.scattered_program(u64(18 * set_bits + index))
+    config = Config { sets: 1 << set_bits, ways: 4, width: 24, branches: 6, limit: 600 }
+    overwritten += expect_same_cycles(image, config, rule).cache.overwritten
+  }
+
+  expect overwritten >= 5
 }

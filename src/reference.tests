@@ -104,31 +104,77 @@ fn word_of(opcode: Int, a: Int, b: Int, operand: Int) -> u32 {
   u32(opcode + a * 256 + b * 4096 + operand * 65536)
 }
 
+fn copy_word(from: Int, to: Int) -> List<u32> { [word_of(16, 7, 0, from), word_of(18, 7, 0, to)] }
+
+// Stores the value that a byte already has.
+fn rewrite_byte(address: Int) -> List<u32> {
+  [word_of(17, 7, 0, address), word_of(19, 7, 0, address)]
+}
+
+// A stretch of about `size` words of code, from the address `start`.
+data Region { start: Int, size: Int }
+
 // A short program that loops, branches on changing data, calls and rewrites itself. Most run for a
 // long time, and some fault or halt.
 pub fn random_program(seed: u64) -> List<u8> {
-  var rng = random.new(seed), words = List<u32>()
+  var rng = random.new(seed)
   size = rng.between(8, 50)
-  for register in 1..=4 { words.push(word_of(11, register, 0, rng.below(65536))) }
-  while words.size < size { words.append(random_piece(edit rng, words.size, size)) }
+  program_in(edit rng, [Region { start: 0, size }])
+}
 
-  // Each turn of the main loop changes the registers that the branches test.
-  for register in 1..=4 {
-    words.push(word_of(12, register, register, rng.below(65536)))
+// The same, but in several regions all over memory, which jump to and rewrite one another. So a
+// trace may start far from a word that it contains. The last region is at the top of memory.
+pub fn scattered_program(seed: u64) -> List<u8> {
+  var rng = random.new(seed), starts: List<Int> = [0]
+  for _ in 0..rng.between(1, 3) {
+    // Regions that are a multiple of 4 KiB apart compete for the same sets.
+    starts.push(4096 * rng.between(1, 14) + if rng.chance(0.5) { 0 } else { 4 * rng.below(1024) })
   }
 
-  words.push(word_of(24, 0, 0, 16))
+  starts.push(65536 - 4 * 23)  // No region is longer than 23 words.
+  regions = starts.map(start => Region { start, size: rng.between(5, 12) })
+  program_in(edit rng, regions)
+}
 
+// Each region ends by jumping to the next, and the last goes back to just after the four `li`s.
+fn program_in(edit rng: random.Rng, regions: [Region]) -> List<u8> {
   var image = List<u8>()
-  for word in words { image.put_le32(word) }
+  for index, region in regions {
+    var words = List<u32>()
+    if index == 0 {
+      for register in 1..=4 { words.push(word_of(11, register, 0, rng.below(65536))) }
+    }
+
+    while words.size < region.size {
+      other = regions[words.size % regions.size]
+      words.append(random_piece(edit rng, region, words.size, other))
+    }
+
+    // Short regions seldom write to one another by chance.
+    previous = regions[(index - 1).floor_mod(regions.size)]
+    if previous != region and rng.chance(0.5) {
+      words.append(rewrite_byte(previous.start + rng.below(4 * previous.size)))
+    }
+
+    // Each turn of the main loop changes the registers that the branches test.
+    for register in 1..=4 {
+      words.push(word_of(12, register, register, rng.below(65536)))
+    }
+
+    words.push(word_of(24, 0, 0, regions.get(index + 1)?.start else 16))
+    image.grow_to(max(image.size, region.start + 4 * words.size), 0)
+    for at, word in words { image.store_le32(region.start + 4 * at, word) }
+  }
+
   image
 }
 
-// A few instructions to put at word `at`, in a program of `size` words.
-fn random_piece(edit rng: random.Rng, at: Int, size: Int) -> List<u32> {
+// A few instructions to put at word `at` of a region. They may write to or jump into `other`.
+fn random_piece(edit rng: random.Rng, region: Region, at: Int, other: Region) -> List<u32> {
   (a, b, c) = (rng.between(1, 4), rng.below(5), rng.between(1, 4))
-  code = 4 * rng.below(size)
-  onward = 4 * min(at + rng.between(3, 7), size)
+  here = region.start + 4 * at
+  code = other.start + 4 * rng.below(other.size)
+  onward = region.start + 4 * min(at + rng.between(3, 7), region.size)
   target = if rng.chance(0.9) { onward } else { code }
   match rng.below(102) {
     0..=11 => [word_of(rng.between(3, 10), 7, b, c), word_of(2, 7, 0, 0)]
@@ -137,15 +183,15 @@ fn random_piece(edit rng: random.Rng, at: Int, size: Int) -> List<u32> {
     29..=56 => [word_of(13, 5, a, 1 << rng.below(12)), word_of(rng.between(20, 21), 5, 0, target)]
     57..=62 => [word_of(rng.between(20, 23), a, b, target)]
     63..=67 => [word_of(rng.between(24, 25), 0, 0, target)]
-    68..=71 => [word_of(25, 0, 0, 4 * at + 8), word_of(24, 0, 0, onward), word_of(26, 0, 0, 0)]
+    68..=71 => [word_of(25, 0, 0, here + 8), word_of(24, 0, 0, onward), word_of(26, 0, 0, 0)]
     72..=75 => [word_of(13, 6, a, 12), word_of(12, 6, 6, onward), word_of(27, 6, 0, 0)]
-    76..=80 => [word_of(16, 7, 0, 4 * rng.below(size)), word_of(18, 7, 0, code)]  // Copies code.
-    81..=84 => [word_of(17, 7, 0, code + c - 1), word_of(19, 7, 0, code + c - 1)]
+    76..=80 => copy_word(region.start + 4 * rng.below(region.size), code)
+    81..=84 => rewrite_byte(code + c - 1)
 
     // This sometimes changes the operand of the instruction right after the store.
     85..=91 => [
       word_of(13, 5, a, 256 << rng.below(4)),
-      word_of(12, 5, 5, 4 * at + 14),
+      word_of(12, 5, 5, here + 14),
       word_of(19, c, 5, 4 * Int(rng.chance(0.1))),
       word_of(11, 7, 0, 0),
       word_of(2, 7, 0, 0),
