@@ -134,11 +134,40 @@ pub fn Cache.invalidate(edit self, address: Address) {
     @has(trace) == ((old self).has(trace) and not contains(trace, address))
   }
 
-  var offset = 0
-  while @holds(address) {
-    @invalidate_in((@set_for(address) + offset).floor_mod(@sets.size), address)
-    offset = if offset < 0 { -offset } else { -offset - 1 }
+  claim terminates
+
+  home = @set_for(address)
+  for turn in 0..@sets.size {
+    invariant @sets.size == old @sets.size and @has_lost_only(old self, address)
+    invariant every set, traces in @sets {
+      if turn_of(set, home, @sets.size) < turn { are_without(traces, address) }
+    }
+
+    if not @holds(address) { return }
+    @invalidate_in(set_to_search(turn, home, @sets.size), address)
   }
+}
+
+// The search tries the sets at offsets 0, -1, 1, -2, 2 and so on, and wraps at the ends.
+fn set_to_search(turn: Size, home: Size, sets: Size) -> Size {
+  require turn < sets and home < sets
+  claim result < sets
+  claim every set in 0..sets { (turn_of(set, home, sets) == turn) == (set == result) }
+
+  ahead = if turn % 2 == 0 { turn / 2 } else { sets - 1 - turn / 2 }
+  if home + ahead < sets { home + ahead } else { home + ahead - sets }
+}
+
+// The turn at which the search reaches a set.
+spec fn turn_of(set: Int, home: Int, sets: Int) -> Int {
+  claim if 0 <= set < sets and 0 <= home < sets { 0 <= result < sets }
+
+  ahead = if set >= home { set - home } else { set - home + sets }
+  min(2 * ahead, 2 * (sets - ahead) - 1)
+}
+
+spec fn are_without(traces: [Trace], address: Address) -> Bool {
+  every trace in traces { not contains(trace, address) }
 }
 
 // Whether the only change since `before` is that some traces that contain the address have gone.
@@ -149,9 +178,15 @@ spec fn Cache.has_lost_only(self, before: Cache, address: Address) -> Bool {
 }
 
 fn Cache.invalidate_in(edit self, set: Size, address: Address) {
+  require set < @sets.size
   claim @has_lost_only(old self, address)
+  claim @sets.size == old @sets.size and are_without(@sets[set], address)
+  claim every other, traces in @sets { other == set or traces == (old @sets)[other] }
 
   for way in reverse 0..@sets[set].size {
+    invariant @sets.size == old @sets.size and way <= @sets[set].size
+    invariant every later in way..@sets[set].size { not contains(@sets[set][later], address) }
+
     if @sets[set][way].any(step => step.address == address) {
       @census.remove(@sets[set].remove(way))
       @overwritten += 1
