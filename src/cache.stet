@@ -23,6 +23,9 @@ pub type Cache {
   // No set has more traces than it has ways.
   claim every traces in @sets { traces.size <= @ways }
 
+  // It never grows.
+  claim every method { @sets.size == old @sets.size and @ways == old @ways }
+
   // The census counts exactly the copies that are in the traces.
   claim every address: Address {
     @census.copies_of(address) == @sets.sum(traces => copies_in_set(traces, address))
@@ -42,6 +45,7 @@ pub spec fn contains(steps: [Step], address: Address) -> Bool {
 
 pub fn Cache.new(sets: SetCount, ways: Positive) -> Cache {
   claim every trace: Trace { not result.has(trace) }
+  claim result.sets.size == sets and result.ways == ways
 
   Cache { sets: List.filled(sets, []), ways }
 }
@@ -180,7 +184,7 @@ spec fn Cache.has_lost_only(self, before: Cache, address: Address) -> Bool {
 fn Cache.invalidate_in(edit self, set: Size, address: Address) {
   require set < @sets.size
   claim @has_lost_only(old self, address)
-  claim @sets.size == old @sets.size and are_without(@sets[set], address)
+  claim are_without(@sets[set], address)
   claim every other, traces in @sets { other == set or traces == (old @sets)[other] }
 
   for way in reverse 0..@sets[set].size {

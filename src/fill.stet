@@ -8,10 +8,26 @@ type State = idle | collecting | finished
 
 pub type FillUnit {
   rule: Rule?,  // With no rule, the cache is off, and no trace is ever started.
-  config: Config,
+  pub readonly config: Config,
   state: State = :idle,
   pub readonly steps: List<Step> = [],
   branches: Int = 0,
+}
+  claim fits_in_trace(@steps, @config)
+  claim @branches == branches_in(@steps)
+  claim if @state is :finished {
+    @steps.size > 0
+  } else {
+    @steps.size < @config.width and @branches < @config.branches
+  }
+
+pub spec fn branches_in(steps: [Step]) -> Int { steps.count(step => step.instruction.is_branch()) }
+
+// A cycle from the cache relies on this: it doesn't count branches, or look for `halt`.
+pub spec fn fits_in_trace(steps: [Step], config: Config) -> Bool {
+  steps.size <= config.width
+    and branches_in(steps) <= config.branches
+    and every step in steps { step.instruction.op is not :halt }
 }
 
 pub fn FillUnit.new(rule: Rule?, config: Config) -> FillUnit { FillUnit { rule, config } }
@@ -25,6 +41,7 @@ fn FillUnit.is_collecting(self) -> Bool { @state is :collecting }
 
 // Adds a completed instruction to the trace, if one is being collected.
 pub fn FillUnit.add(edit self, step: Step) {
+  proved require step.instruction.op is not :halt
   claim @steps == old @steps or @steps == old @steps + [step]
 
   if @is_collecting() and @rule is some(rule) {
@@ -36,6 +53,7 @@ pub fn FillUnit.add(edit self, step: Step) {
 }
 
 pub fn FillUnit.add_all(edit self, steps: [Step]) {
+  proved require every step in steps { step.instruction.op is not :halt }
   claim every step in @steps { (old @steps).has(step) or steps.has(step) }
 
   if not @is_collecting() { return }

@@ -67,6 +67,7 @@ pub inline fn Machine.execute(edit self, instruction: Instruction) -> Effect {
   proved require isa.decode(@memory[@pc / 4]) == instruction
 
   claim if fails { self == old self }
+  claim if succeeds { (result is :halted) == (instruction.op is :halt) }
 
   // Every write to memory is reported, so that a cache can drop its copies.
   claim every other: Address {

@@ -2,7 +2,7 @@
 // instructions that come from a trace are run as they were stored, without reading memory again.
 import ./cache { Cache, Place, Trace, contains }
 import ./config { Config }
-import ./fill { FillUnit }
+import ./fill { FillUnit, fits_in_trace }
 import ./isa { Address, Step }
 import ./machine { Effect, Fault, Image, Machine, Memory, is_current, next_address }
 import ./rules { Rule }
@@ -37,6 +37,18 @@ pub type Processor {
 }
   // No stored instruction is out of date, in the cache or in the trace that's being built.
   claim is_up_to_date(@cache, @fill, @machine.memory)
+
+  // The cache has no more traces than were configured, and no longer ones.
+  claim keeps_to(@config, @cache, @fill)
+
+spec fn keeps_to(config: Config, cache: Cache, fill: FillUnit) -> Bool {
+  cache.sets.size == config.sets
+    and cache.ways == config.ways
+    and fill.config == config
+    and every trace: Trace {
+      if cache.has(trace) { fits_in_trace(trace, config) }
+    }
+}
 
 spec fn is_up_to_date(cache: Cache, fill: FillUnit, memory: Memory) -> Bool {
   are_current(fill.steps, memory) and every trace: Trace {
@@ -107,7 +119,7 @@ inline fn Processor.supply_from_memory(
   @fill.start()
   var supplied: Size = 0, branches = 0
   while supplied < room and branches < @config.branches {
-    invariant is_up_to_date(@cache, @fill, @machine.memory)
+    invariant is_up_to_date(@cache, @fill, @machine.memory) and keeps_to(@config, @cache, @fill)
 
     step = Step {
       address: @machine.pc,
@@ -152,7 +164,7 @@ inline fn Processor.supply_from_cache(
   var place = first, trace = @cache.trace(first), used: Size = 0
   var overwritten: Address? = none, has_left_path = false
   while used < trace.size and used < room {
-    invariant is_up_to_date(@cache, @fill, @machine.memory)
+    invariant is_up_to_date(@cache, @fill, @machine.memory) and keeps_to(@config, @cache, @fill)
     invariant @cache.is_filled(place) and trace == @cache.trace(place) and overwritten is none
     invariant are_current(trace, @machine.memory)
 
