@@ -2,7 +2,7 @@
 import parallel
 import ./config { Config }
 import ./machine { Image }
-import ./processor { Processor }
+import ./processor { Processor, ends_the_same }
 import ./rules { Rule }
 
 pub data Trial { rule: Rule, processor: Processor }
@@ -17,22 +17,26 @@ pub fn compare(image: Image, config: Config, rules: [Rule], on_output: fn(i32)) 
     if effect is :output(value) { on_output(value) }
   })
 
-  trials = parallel.map(rules, rule => run_trial(image, config, rule))
-  for trial in trials {
-    if not ends_alike(trial.processor, uncached) { panic("the cache changed what the program did") }
-  }
-
+  trials = parallel.map(rules, rule => run_trial(image, config, rule, uncached))
   Comparison { config, uncached, trials }
 }
 
-fn run_trial(image: Image, config: Config, rule: Rule) -> Trial {
+fn run_trial(image: Image, config: Config, rule: Rule, uncached: Processor) -> Trial {
+  proved require uncached.is_loaded_with(image, config) and uncached.backend.stop is not none
+
+  // The same instructions complete with the cache on or off: in the same order, at the same
+  // addresses and with the same effects. The runs stop in the same state, for the same reason.
+  claim result.processor.backend.run() == uncached.backend.run()
+
   var processor = Processor(image, config, rule)
   processor.run((_, _) => {})
+  proof ends_the_same(processor, uncached)
+  if not ends_alike(processor, uncached) { panic("the cache changed what the program did") }
   Trial { rule, processor }
 }
 
 fn ends_alike(first: Processor, second: Processor) -> Bool {
-  first.machine == second.machine
-    and first.stop == second.stop
+  first.backend.machine == second.backend.machine
+    and first.backend.stop == second.backend.stop
     and first.counts.instructions == second.counts.instructions
 }

@@ -30,6 +30,9 @@ pub type Effect =
 // Why an instruction couldn't complete.
 pub type Fault = illegal_instruction(u32) | misaligned(u16) | division_by_zero
 
+// Why a run ended.
+pub type Stop = halted | limit_reached | faulted(Fault)
+
 pub Fault is Shown {
   fn text(self) -> Text {
     match self {

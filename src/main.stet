@@ -75,7 +75,9 @@ fn run(file: cli.File, config: Config, options: RunOptions) {
 
 fn log(file: cli.File, config: Config, options: LogOptions) {
   var processor = Processor(load(file).image, config, options.rule)
-  while processor.stop is none {
+  while processor.backend.stop is none {
+    invariant processor.is_settled()
+
     cycle = processor.cycle((step, effect) => {
       output = if effect is :output(value) { "  ; {value}" } else { "" }
       Console.print("{address_text(step.address)}  {step.instruction}{output}")
@@ -90,10 +92,10 @@ fn log(file: cli.File, config: Config, options: LogOptions) {
 }
 
 fn fail_if_faulted(processor: Processor) {
-  if processor.stop is some(:faulted(fault)) {
+  if processor.backend.stop is some(:faulted(fault)) {
     fail Failure {
       exit_code: exit_bad_program,
-      message: "fault at {address_text(processor.machine.pc)}: {fault}",
+      message: "fault at {address_text(processor.backend.machine.pc)}: {fault}",
     }
   }
 }

@@ -1,13 +1,13 @@
 // Runs a program one fetch cycle at a time, and counts what the fetch unit supplied. The
 // instructions that come from a trace are run as they were stored, without reading memory again.
+import ./backend { Backend }
 import ./cache { Cache, Place, Trace, contains }
 import ./config { Config }
 import ./fill { FillUnit, fits_in_trace }
 import ./isa { Address, Step }
-import ./machine { Effect, Fault, Image, Machine, Memory, is_current, next_address }
+import ./machine { Effect, Image, Machine, Memory, is_current, next_address }
+import ./plain
 import ./rules { Rule }
-
-pub type Stop = halted | limit_reached | faulted(Fault)
 
 // How much of a trace a cycle used. On a miss, the instructions come from memory.
 pub type Outcome = hit | partial | miss
@@ -28,18 +28,53 @@ pub data Counts {
 pub fn Counts.cycles(self) -> Int { @hits + @partial_hits + @misses }
 
 pub type Processor {
-  pub readonly machine: Machine,
+  pub readonly backend: Backend,
   pub readonly cache: Cache,
   fill: FillUnit,
   config: Config,
   pub readonly counts: Counts = Counts {},
-  pub readonly stop: Stop? = none,
 }
   // No stored instruction is out of date, in the cache or in the trace that's being built.
-  claim is_up_to_date(@cache, @fill, @machine.memory)
+  claim is_up_to_date(@cache, @fill, @backend.machine.memory)
 
   // The cache has no more traces than were configured, and no longer ones.
   claim keeps_to(@config, @cache, @fill)
+
+  // Each completed instruction is counted once.
+  claim @counts.instructions == @backend.completed.size
+  claim @backend.limit == @config.limit and @has_room_for(0)
+
+spec fn Processor.has_room_for(self, more: Int) -> Bool {
+  if @config.limit is some(limit) { @counts.instructions + more <= limit }
+}
+
+// It's between two cycles, and has stopped if it's at its limit.
+pub spec fn Processor.is_settled(self) -> Bool {
+  @backend.stop is not none or @backend.can_continue()
+}
+
+pub spec fn Processor.has_same_program(self, other: Processor) -> Bool {
+  @backend.start == other.backend.start and @backend.limit == other.backend.limit
+}
+
+pub spec fn Processor.is_loaded_with(self, image: Image, config: Config) -> Bool {
+  @backend.start == Machine(image) and @backend.limit == config.limit
+}
+
+// Two runs of one program complete the same instructions and stop in the same way, whatever their
+// rules and the sizes of their caches.
+pub proof fn ends_the_same(first: Processor, second: Processor) {
+  require first.has_same_program(second)
+  require first.backend.stop is not none and second.backend.stop is not none
+  claim first.backend.run() == second.backend.run()
+
+  plain.one_ending(
+    first.backend.run(),
+    second.backend.run(),
+    first.backend.start,
+    first.backend.limit,
+  )
+}
 
 spec fn keeps_to(config: Config, cache: Cache, fill: FillUnit) -> Bool {
   cache.sets.size == config.sets
@@ -62,8 +97,11 @@ spec fn are_current(steps: [Step], memory: Memory) -> Bool {
 
 // With no rule, the cache is off.
 pub fn Processor.new(image: Image, config: Config, rule: Rule?) -> Processor {
+  claim result.is_loaded_with(image, config)
+  claim result.backend.completed == [] and result.is_settled()
+
   Processor {
-    machine: Machine(image),
+    backend: Backend(Machine(image), config.limit),
     cache: Cache(config.sets, config.ways),
     fill: FillUnit(rule, config),
     config,
@@ -72,12 +110,22 @@ pub fn Processor.new(image: Image, config: Config, rule: Rule?) -> Processor {
 
 // Runs until the program stops, and calls `on_complete` for each instruction that completes.
 pub fn Processor.run(edit self, on_complete: fn(Step, Effect)) {
-  while @stop is none { _ = @cycle(on_complete) }
+  proved require @is_settled()
+  claim @backend.stop is not none and @has_same_program(old self)
+
+  while @backend.stop is none {
+    invariant @is_settled() and @has_same_program(old self)
+
+    _ = @cycle(on_complete)
+  }
 }
 
 // A fetch whose first instruction faults has supplied nothing, and isn't counted as a cycle.
 pub inline fn Processor.cycle(edit self, on_complete: fn(Step, Effect)) -> Cycle {
-  cycle = if @cache.find(@machine.pc) is some(place) {
+  proved require @backend.can_continue()
+  claim @is_settled() and @has_same_program(old self)
+
+  cycle = if @cache.find(@backend.machine.pc) is some(place) {
     @supply_from_cache(place, @room(), on_complete)
   } else {
     @supply_from_memory(@room(), on_complete)
@@ -85,7 +133,7 @@ pub inline fn Processor.cycle(edit self, on_complete: fn(Step, Effect)) -> Cycle
 
   @store_finished_trace()
   if cycle.supplied > 0 { @count(cycle) }
-  if @stop is none and @config.limit == @counts.instructions { @stop = :limit_reached }
+  if @backend.stop is none and @config.limit == @counts.instructions { @backend.stop_at_limit() }
   cycle
 }
 
@@ -100,7 +148,6 @@ fn Processor.room(self) -> Int {
 }
 
 fn Processor.count(edit self, cycle: Cycle) {
-  @counts.instructions += cycle.supplied
   @counts.held += @cache.census.held
   @counts.duplicates += @cache.census.duplicates
   match cycle.outcome {
@@ -116,38 +163,30 @@ inline fn Processor.supply_from_memory(
   room: Int,
   on_complete: fn(Step, Effect),
 ) -> Cycle {
+  proved require @backend.stop is none and @has_room_for(room)
+  claim @has_same_program(old self)
+
   @fill.start()
   var supplied: Size = 0, branches = 0
   while supplied < room and branches < @config.branches {
-    invariant is_up_to_date(@cache, @fill, @machine.memory) and keeps_to(@config, @cache, @fill)
+    invariant is_up_to_date(@cache, @fill, @backend.machine.memory)
+      and keeps_to(@config, @cache, @fill)
+    invariant @backend.stop is none and @backend.completed.size == @counts.instructions + supplied
+    invariant @backend.start == old @backend.start and @backend.limit == old @backend.limit
 
-    step = Step {
-      address: @machine.pc,
-      instruction: @machine.fetch() catch fault {
-        @stop = :faulted(fault)
-        break
-      },
-    }
-
-    effect = @machine.execute(step.instruction) catch fault {
-      @stop = :faulted(fault)
-      break
-    }
-
-    on_complete(step, effect)
+    step = @backend.fetch() else break
+    effect = @backend.complete(step, on_complete) else break
     supplied += 1
     branches += Int(step.instruction.is_branch())
-    if effect is :halted {
-      @stop = :halted
-      break
-    }
+    if effect is :halted { break }
 
     // A store may overwrite itself, so it's added first.
     @fill.add(step)
     if effect is :stored(address) { invalidate(edit @cache, edit @fill, address) }
-    if @machine.pc != next_address(step.address) { break }
+    if @backend.machine.pc != next_address(step.address) { break }
   }
 
+  @counts.instructions += supplied
   Cycle { outcome: :miss, supplied }
 }
 
@@ -160,16 +199,21 @@ inline fn Processor.supply_from_cache(
   on_complete: fn(Step, Effect),
 ) -> Cycle {
   proved require @cache.is_filled(first)
+  proved require @backend.stop is none and @has_room_for(room)
+  claim @has_same_program(old self)
 
   var place = first, trace = @cache.trace(first), used: Size = 0
   var overwritten: Address? = none, has_left_path = false
   while used < trace.size and used < room {
-    invariant is_up_to_date(@cache, @fill, @machine.memory) and keeps_to(@config, @cache, @fill)
+    invariant is_up_to_date(@cache, @fill, @backend.machine.memory)
+      and keeps_to(@config, @cache, @fill)
     invariant @cache.is_filled(place) and trace == @cache.trace(place) and overwritten is none
-    invariant are_current(trace, @machine.memory)
+    invariant are_current(trace, @backend.machine.memory) and fits_in_trace(trace, @config)
+    invariant @backend.stop is none and @backend.completed.size == @counts.instructions + used
+    invariant @backend.start == old @backend.start and @backend.limit == old @backend.limit
 
-    if trace[used].address != @machine.pc {
-      place = @cache.find_other_path(place, used, @machine.pc) else {
+    if trace[used].address != @backend.machine.pc {
+      place = @cache.find_other_path(place, used, @backend.machine.pc) else {
         has_left_path = true
         break
       }
@@ -177,13 +221,7 @@ inline fn Processor.supply_from_cache(
       trace = @cache.trace(place)
     }
 
-    step = trace[used]
-    effect = @machine.execute(step.instruction) catch fault {
-      @stop = :faulted(fault)
-      break
-    }
-
-    on_complete(step, effect)
+    effect = @backend.complete(trace[used], on_complete) else break
     used += 1
     if effect is :stored(address) {
       // The rest of this trace may now be out of date, so a write to cached code ends the cycle.
@@ -203,6 +241,7 @@ inline fn Processor.supply_from_cache(
   outcome: Outcome = if used == trace.size { :hit } else { :partial }
   @cache.mark_used(place)
   if overwritten is some(address) { invalidate(edit @cache, edit @fill, address) }
+  @counts.instructions += used
   Cycle { outcome, supplied: used }
 }
 

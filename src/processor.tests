@@ -9,7 +9,7 @@ fn processor_for(source: Str, config: Config, rule: Rule? = none) -> Processor {
 // How many instructions each cycle supplied.
 fn supply(source: Str, config: Config = Config {}) -> List<Int> {
   var processor = processor_for(source, config), sizes = List<Int>()
-  while processor.stop is none {
+  while processor.backend.stop is none {
     sizes.push(processor.cycle((_, _) => {}).supplied)
   }
 
@@ -35,10 +35,10 @@ test "a cycle is limited in width and in branches" {
 
 test "a jump to the next instruction doesn't end a cycle" { expect supply("jmp 4\nhalt") == [2] }
 
-fn ending(source: Str, config: Config = Config {}) -> (Stop?, Int, Int) {
+fn ending(source: Str, config: Config = Config {}) -> (machine.Stop?, Int, Int) {
   var processor = processor_for(source, config)
   processor.run((_, _) => {})
-  (processor.stop, processor.counts.instructions, processor.counts.cycles())
+  (processor.backend.stop, processor.counts.instructions, processor.counts.cycles())
 }
 
 test "the limit stops a run in the middle of a cycle, unless the program halts there" {
@@ -55,7 +55,7 @@ test "an instruction that faults isn't counted" {
 // Each cycle's outcome and size, followed by anything that it printed.
 fn story(source: Str, rule: Rule, config: Config = Config {}) -> Text {
   var processor = processor_for(source, config, rule), cycles = List<Text>()
-  while processor.stop is none {
+  while processor.backend.stop is none {
     var printed = ""
     cycle = processor.cycle((_, effect) => {
       if effect is :output(value) { printed.add(" ={value}") }
@@ -149,7 +149,7 @@ test "a fault at any place in a trace ends the cycle as the slow model says" {
     """
   config = Config { width: each(1..=7), limit: 300 }
   processor = expect_same_cycles(assembler.assemble(source).image, config, each(Rule.full, :loops))
-  expect processor.stop is some(:faulted(_)) and processor.counts.instructions == 53
+  expect processor.backend.stop is some(:faulted(_)) and processor.counts.instructions == 53
 }
 
 // The caches are small, so that traces compete for room.
@@ -170,8 +170,8 @@ fn expect_same_instructions(image: Image, config: Config, rule: Rule?) {
 
   expected = reference.execute(image, config.limit else panic("a random program may not halt"))
   expect completed == expected.completed.map(done => (done.address, done.word, done.output))
-  is_faulted = processor.stop is some(:faulted(_))
-  expect expected.faulted_at == if is_faulted { Int(processor.machine.pc) } else { none }
+  is_faulted = processor.backend.stop is some(:faulted(_))
+  expect expected.faulted_at == if is_faulted { Int(processor.backend.machine.pc) } else { none }
   expect processor.counts.instructions == completed.size
 }
 
@@ -220,7 +220,7 @@ fn expect_same_cycles(image: Image, config: Config, rule: Rule?) -> Processor {
   sets = Set.of(path.map(done => done.address / 4 % config.sets)).keys().sorted()
   var processor = Processor(image, config, rule)
   var cycles = List<ModelCycle>()
-  while processor.stop is none {
+  while processor.backend.stop is none {
     cycle = processor.cycle((_, _) => {})
     census = processor.cache.census
     cycles.push(ModelCycle {
@@ -272,8 +272,8 @@ test "the random programs reach partial hits, evictions, overwritten traces and 
     partial_hits += Int(processor.counts.partial_hits > 5)
     evicted += Int(processor.cache.evicted > 5)
     overwritten += Int(processor.cache.overwritten > 5)
-    if processor.stop is some(:faulted(_)) {
-      if processor.cache.holds(processor.machine.pc) {
+    if processor.backend.stop is some(:faulted(_)) {
+      if processor.cache.holds(processor.backend.machine.pc) {
         cached_faults += 1
       } else {
         other_faults += 1

@@ -13,7 +13,7 @@ pub fn report(comparison: Comparison, labels: Map<Text, Int>, top: Positive) -> 
 
 fn heading(comparison: Comparison) -> Text {
   config = comparison.config
-  ending = match comparison.uncached.stop else panic("a comparison's runs have stopped") {
+  ending = match comparison.uncached.backend.stop else panic("a comparison's runs have stopped") {
     :halted => "halted"
     :limit_reached => "was stopped"
     :faulted(_) => "faulted"

@@ -1,0 +1,82 @@
+// The back end executes the instructions that the fetch unit supplies, and reports each one that
+// completes. It's the only way to the machine, whether they come from memory or from a trace.
+import ./isa { Address, Step }
+import ./machine { Effect, Image, Machine, Stop, is_current }
+import ./plain { Completion, Run }
+
+pub type Backend {
+  pub readonly machine: Machine,
+  pub readonly stop: Stop? = none,
+  pub readonly completed: ProofOnly<List<Completion>> = proof_only([]),
+  pub readonly start: ProofOnly<Machine>,
+  pub readonly limit: ProofOnly<Int?>,
+}
+  // Whatever the fetch unit does, the run so far is the plain one.
+  claim @run().is_plain(@start, @limit)
+  claim every method { @start == old @start and @limit == old @limit }
+
+pub spec fn Backend.run(self) -> Run {
+  Run { machine: @machine, completed: @completed, stop: @stop }
+}
+
+pub spec fn Backend.can_continue(self) -> Bool { @stop is none and @limit != @completed.size }
+
+pub fn Backend.new(take machine: Machine, limit: Int?) -> Backend {
+  claim result.machine == machine and result.start == machine and result.limit == limit
+  claim result.completed == [] and result.stop is none
+
+  Backend { start: proof_only(machine), limit: proof_only(limit), machine }
+}
+
+// Reads the next step from memory. If that faults, it stops the run and returns none.
+pub inline fn Backend.fetch(edit self) -> Step? {
+  proved require @can_continue()
+  claim (result is none) == (@stop is not none)
+  claim if result is some(step) {
+    step.address == @machine.pc and is_current(step, @machine.memory)
+  }
+
+  proof plain.stays_plain(@run(), @start, @limit)
+  instruction = @machine.fetch() catch fault {
+    @stop = :faulted(fault)
+    return none
+  }
+
+  Step { address: @machine.pc, instruction }
+}
+
+// If the step faults, this stops the run and returns none.
+pub inline fn Backend.complete(edit self, step: Step, on_complete: fn(Step, Effect)) -> Effect? {
+  proved require @can_continue()
+  proved require step.address == @machine.pc and is_current(step, @machine.memory)
+
+  claim if result is some(effect) {
+    @completed == old @completed + [Completion { step, effect }]
+      and (effect is :halted) == (step.instruction.op is :halt)
+      and (effect is :halted) == (@stop is not none)
+  } else {
+    @completed == old @completed and @stop is not none
+  }
+
+  claim every other: Address {
+    result == :stored(other) or @machine.memory[other / 4] == (old @machine.memory)[other / 4]
+  }
+
+  proof plain.stays_plain(@run(), @start, @limit)
+  effect = @machine.execute(step.instruction) catch fault {
+    @stop = :faulted(fault)
+    return none
+  }
+
+  if effect is :halted { @stop = :halted }
+  @completed = proof_only(@completed + [Completion { step, effect }])
+  on_complete(step, effect)
+  effect
+}
+
+pub fn Backend.stop_at_limit(edit self) {
+  proved require @stop is none and @limit == @completed.size
+
+  proof plain.stays_plain(@run(), @start, @limit)
+  @stop = :limit_reached
+}
