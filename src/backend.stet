@@ -1,7 +1,7 @@
 // The back end executes the instructions that the fetch unit supplies, and reports each one that
 // completes. It's the only way to the machine, whether they come from memory or from a trace.
 import ./isa { Address, Step }
-import ./machine { Effect, Image, Machine, Stop, is_current }
+import ./machine { Effect, Image, Machine, Memory, Stop, is_current }
 import ./plain { Completion, Run }
 
 pub type Backend {
@@ -20,6 +20,26 @@ pub spec fn Backend.run(self) -> Run {
 }
 
 pub spec fn Backend.can_continue(self) -> Bool { @stop is none and @limit != @completed.size }
+
+// Whether a copy of this step may be kept.
+pub spec fn Backend.is_fresh(self, step: Step) -> Bool {
+  is_fresh_in(step, @machine.memory, @completed)
+}
+
+spec fn is_fresh_in(step: Step, memory: Memory, completed: [Completion]) -> Bool {
+  opaque
+
+  claim if result { is_current(step, memory) }
+
+  is_current(step, memory) and has_run_since_written(step.address, completed)
+}
+
+// A write counts even if it left the bytes as they were.
+spec fn has_run_since_written(address: Address, completed: [Completion]) -> Bool {
+  last = completed.last() else return false
+  if last.effect == :stored(address) { return false }
+  last.step.address == address or has_run_since_written(address, completed[..completed.size - 1])
+}
 
 pub fn Backend.new(take machine: Machine, limit: Int?) -> Backend {
   claim result.machine == machine and result.start == machine and result.limit == limit
@@ -58,8 +78,11 @@ pub inline fn Backend.complete(edit self, step: Step, on_complete: fn(Step, Effe
     @completed == old @completed and @stop is not none
   }
 
-  claim every other: Address {
-    result == :stored(other) or @machine.memory[other / 4] == (old @machine.memory)[other / 4]
+  // Only a write to its word makes a step stale.
+  claim every other: Step {
+    if (old self).is_fresh(other) or (other == step and result is not none) {
+      @is_fresh(other) or result == :stored(other.address)
+    }
   }
 
   proof plain.stays_plain(@run(), @start, @limit)

@@ -19,6 +19,8 @@ pub type Cache {
   pub readonly built: Int = 0,
   pub readonly evicted: Int = 0,
   pub readonly overwritten: Int = 0,
+  pub readonly last_built: ProofOnly<Trace?> = proof_only(none),
+  pub readonly last_evicted: ProofOnly<Trace?> = proof_only(none),
 } where sets.size.is_power_of_two()
   // No set has more traces than it has ways.
   claim every traces in @sets { traces.size <= @ways }
@@ -120,8 +122,13 @@ pub fn Cache.insert(edit self, take trace: Trace) {
     if @has(other) { other == old trace or (old self).has(other) }
   }
 
+  claim @built == old @built + 1 and @last_built == old trace
+  claim @has_made_room(old self, (old @sets)[@set_for((old trace)[0].address)])
+
+  @last_built = proof_only(trace)
   edit traces = @sets[@set_for(trace[0].address)]
   if traces.size == @ways {
+    @last_evicted = proof_only(traces[@ways - 1])
     @census.remove(traces.remove(@ways - 1))
     @evicted += 1
   }
@@ -129,6 +136,16 @@ pub fn Cache.insert(edit self, take trace: Trace) {
   @census.add(trace)
   traces.insert(0, trace)
   @built += 1
+}
+
+// Whether the last of these traces has been evicted, if they filled a set, and no other has gone.
+spec fn Cache.has_made_room(self, before: Cache, rivals: [Trace]) -> Bool {
+  is_full = rivals.size == @ways
+  @evicted == before.evicted + Int(is_full)
+    and (not is_full or @last_evicted == rivals[@ways - 1])
+    and every trace: Trace {
+      if before.has(trace) { @has(trace) or (is_full and @last_evicted == trace) }
+    }
 }
 
 // Removes every trace that contains the word at this address. Such a trace usually starts nearby,

@@ -5,8 +5,8 @@ import ./cache { Cache, Place, Trace, contains }
 import ./config { Config }
 import ./fill { FillUnit, fits_in_trace }
 import ./isa { Address, Step }
-import ./machine { Effect, Image, Machine, Memory, is_current, next_address }
-import ./plain
+import ./machine { Effect, Image, Machine, next_address }
+import ./plain { Completion }
 import ./rules { Rule }
 
 // How much of a trace a cycle used. On a miss, the instructions come from memory.
@@ -34,8 +34,8 @@ pub type Processor {
   config: Config,
   pub readonly counts: Counts = Counts {},
 }
-  // No stored instruction is out of date, in the cache or in the trace that's being built.
-  claim is_up_to_date(@cache, @fill, @backend.machine.memory)
+  // No instruction in the cache, or in the trace that's being built, has been written since it ran.
+  claim is_up_to_date(@cache, @fill, @backend)
 
   // The cache has no more traces than were configured, and no longer ones.
   claim keeps_to(@config, @cache, @fill)
@@ -85,14 +85,31 @@ spec fn keeps_to(config: Config, cache: Cache, fill: FillUnit) -> Bool {
     }
 }
 
-spec fn is_up_to_date(cache: Cache, fill: FillUnit, memory: Memory) -> Bool {
-  are_current(fill.steps, memory) and every trace: Trace {
-    if cache.has(trace) { are_current(trace, memory) }
+spec fn is_up_to_date(cache: Cache, fill: FillUnit, backend: Backend) -> Bool {
+  are_fresh(fill.steps, backend) and every trace: Trace {
+    if cache.has(trace) { are_fresh(trace, backend) }
   }
 }
 
-spec fn are_current(steps: [Step], memory: Memory) -> Bool {
-  every step in steps { is_current(step, memory) }
+spec fn are_fresh(steps: [Step], backend: Backend) -> Bool {
+  every step in steps { backend.is_fresh(step) }
+}
+
+// Whether the trace was in the cache `before`, and no instruction since then has written to it.
+spec fn is_untouched(trace: Trace, before: Processor, completed: [Completion]) -> Bool {
+  before.cache.has(trace) and not is_written(trace, completed, before.counts.instructions)
+}
+
+// Whether any of these instructions, after the first `skipped`, wrote to a word of the trace.
+spec fn is_written(trace: Trace, completed: [Completion], skipped: Int) -> Bool {
+  last = completed.last() else return false
+  if completed.size <= skipped { return false }
+  if last.effect is :stored(address) and contains(trace, address) { return true }
+  is_written(trace, completed[..completed.size - 1], skipped)
+}
+
+spec fn has_just_untouched(cache: Cache, before: Processor, completed: [Completion]) -> Bool {
+  every trace: Trace { cache.has(trace) == is_untouched(trace, before, completed) }
 }
 
 // With no rule, the cache is off.
@@ -124,6 +141,16 @@ pub fn Processor.run(edit self, on_complete: fn(Step, Effect)) {
 pub inline fn Processor.cycle(edit self, on_complete: fn(Step, Effect)) -> Cycle {
   proved require @backend.can_continue()
   claim @is_settled() and @has_same_program(old self)
+
+  // Its writes remove every trace that has their bytes, and no other. The only other changes are
+  // that one trace may be built, and one evicted for it.
+  claim every trace: Trace {
+    if is_untouched(trace, old self, @backend.completed) {
+      @cache.has(trace) or (@cache.evicted > old @cache.evicted and @cache.last_evicted == trace)
+    } else {
+      not @cache.has(trace) or (@cache.built > old @cache.built and @cache.last_built == trace)
+    }
+  }
 
   cycle = if @cache.find(@backend.machine.pc) is some(place) {
     @supply_from_cache(place, @room(), on_complete)
@@ -165,14 +192,16 @@ inline fn Processor.supply_from_memory(
 ) -> Cycle {
   proved require @backend.stop is none and @has_room_for(room)
   claim @has_same_program(old self)
+  claim has_just_untouched(@cache, old self, @backend.completed)
+  claim @cache.built == old @cache.built and @cache.evicted == old @cache.evicted
 
   @fill.start()
   var supplied: Size = 0, branches = 0
   while supplied < room and branches < @config.branches {
-    invariant is_up_to_date(@cache, @fill, @backend.machine.memory)
-      and keeps_to(@config, @cache, @fill)
+    invariant is_up_to_date(@cache, @fill, @backend) and keeps_to(@config, @cache, @fill)
     invariant @backend.stop is none and @backend.completed.size == @counts.instructions + supplied
     invariant @backend.start == old @backend.start and @backend.limit == old @backend.limit
+    invariant has_just_untouched(@cache, old self, @backend.completed)
 
     step = @backend.fetch() else break
     effect = @backend.complete(step, on_complete) else break
@@ -201,16 +230,18 @@ inline fn Processor.supply_from_cache(
   proved require @cache.is_filled(first)
   proved require @backend.stop is none and @has_room_for(room)
   claim @has_same_program(old self)
+  claim has_just_untouched(@cache, old self, @backend.completed)
+  claim @cache.built == old @cache.built and @cache.evicted == old @cache.evicted
 
   var place = first, trace = @cache.trace(first), used: Size = 0
   var overwritten: Address? = none, has_left_path = false
   while used < trace.size and used < room {
-    invariant is_up_to_date(@cache, @fill, @backend.machine.memory)
-      and keeps_to(@config, @cache, @fill)
+    invariant is_up_to_date(@cache, @fill, @backend) and keeps_to(@config, @cache, @fill)
     invariant @cache.is_filled(place) and trace == @cache.trace(place) and overwritten is none
-    invariant are_current(trace, @backend.machine.memory) and fits_in_trace(trace, @config)
+    invariant are_fresh(trace, @backend) and fits_in_trace(trace, @config)
     invariant @backend.stop is none and @backend.completed.size == @counts.instructions + used
     invariant @backend.start == old @backend.start and @backend.limit == old @backend.limit
+    invariant has_just_untouched(@cache, old self, @backend.completed)
 
     if trace[used].address != @backend.machine.pc {
       place = @cache.find_other_path(place, used, @backend.machine.pc) else {
@@ -247,7 +278,7 @@ inline fn Processor.supply_from_cache(
 
 fn invalidate(edit cache: Cache, edit fill: FillUnit, address: Address) {
   claim every trace: Trace {
-    if cache.has(trace) { (old cache).has(trace) and not contains(trace, address) }
+    cache.has(trace) == ((old cache).has(trace) and not contains(trace, address))
   }
 
   claim every step in fill.steps { (old fill.steps).has(step) and step.address != address }
