@@ -33,6 +33,11 @@ pub type Cache {
     @census.copies_of(address) == @sets.sum(traces => copies_in_set(traces, address))
   }
 
+  claim every method { @census.has_peaks_since(old @census) }
+
+  // Each trace that was built is still here, or was counted when it went.
+  claim @built == @sets.sum(traces => traces.size) + @evicted + @overwritten
+
 spec fn copies_in_set(traces: [Trace], address: Address) -> Int {
   traces.sum(trace => copies_in(trace, address))
 }

@@ -15,6 +15,19 @@ pub type Census {
 }
   claim @held == @copies.sum()
   claim @duplicates == @copies.sum(copies => max(copies - 1, 0))
+  claim every word in 0..memory_words { @copies[word] <= (@peaks[word]?.copies else 0) }
+  claim every method { @has_peaks_since(old self) }
+
+pub spec fn Census.most_copies_of(self, address: Address) -> Int {
+  @peaks[address / 4]?.copies else 0
+}
+
+// Whether each peak has risen just as far as the copies have since `before`.
+pub spec fn Census.has_peaks_since(self, before: Census) -> Bool {
+  every address: Address {
+    @most_copies_of(address) == max(before.most_copies_of(address), @copies[address / 4])
+  }
+}
 
 pub spec fn copies_in(steps: [Step], address: Address) -> Int {
   steps.count(step => step.address == address)
@@ -36,6 +49,8 @@ pub fn Census.add(edit self, steps: [Step]) {
     invariant every address: Address {
       @copies_of(address) == (old self).copies_of(address) + copies_in(steps[..at], address)
     }
+
+    invariant @has_peaks_since(old self)
 
     word = step.address / 4
     copies = @copies[word] + 1

@@ -2,6 +2,7 @@
 // instructions that come from a trace are run as they were stored, without reading memory again.
 import ./backend { Backend }
 import ./cache { Cache, Place, Trace, contains }
+import ./census { Census }
 import ./config { Config }
 import ./fill { FillUnit, fits_in_trace }
 import ./isa { Address, Step }
@@ -26,6 +27,14 @@ pub data Counts {
 }
 
 pub fn Counts.cycles(self) -> Int { @hits + @partial_hits + @misses }
+
+spec fn Counts.has_added(self, before: Counts, cycle: Cycle, census: Census) -> Bool {
+  @hits == before.hits + Int(cycle.outcome is :hit)
+    and @partial_hits == before.partial_hits + Int(cycle.outcome is :partial)
+    and @misses == before.misses + Int(cycle.outcome is :miss)
+    and @held == before.held + census.held
+    and @duplicates == before.duplicates + census.duplicates
+}
 
 pub type Processor {
   pub readonly backend: Backend,
@@ -142,6 +151,15 @@ pub inline fn Processor.cycle(edit self, on_complete: fn(Step, Effect)) -> Cycle
   proved require @backend.can_continue()
   claim @is_settled() and @has_same_program(old self)
 
+  // It supplies something unless the run stops, and the counts say what it did.
+  claim result.supplied == @backend.completed.size - old @backend.completed.size
+  claim result.supplied <= @config.width
+  claim if result.supplied == 0 {
+    @backend.stop is not none and @counts == old @counts
+  } else {
+    @counts.has_added(old @counts, result, @cache.census)
+  }
+
   // Its writes remove every trace that has their bytes, and no other. The only other changes are
   // that one trace may be built, and one evicted for it.
   claim every trace: Trace {
@@ -184,16 +202,25 @@ fn Processor.count(edit self, cycle: Cycle) {
   }
 }
 
+// What's true after a cycle's instructions have completed, wherever they came from.
+spec fn Processor.has_supplied(self, before: Processor, supplied: Int, room: Int) -> Bool {
+  @has_same_program(before)
+    and supplied <= room
+    and (supplied > 0 or @backend.stop is not none)
+    and @counts.instructions == before.counts.instructions + supplied
+    and has_just_untouched(@cache, before, @backend.completed)
+    and @cache.built == before.cache.built
+    and @cache.evicted == before.cache.evicted
+}
+
 // Memory supplies consecutive instructions, so it can't go past a jump or a taken branch.
 inline fn Processor.supply_from_memory(
   edit self,
   room: Int,
   on_complete: fn(Step, Effect),
 ) -> Cycle {
-  proved require @backend.stop is none and @has_room_for(room)
-  claim @has_same_program(old self)
-  claim has_just_untouched(@cache, old self, @backend.completed)
-  claim @cache.built == old @cache.built and @cache.evicted == old @cache.evicted
+  proved require @backend.stop is none and room > 0 and @has_room_for(room)
+  claim @has_supplied(old self, result.supplied, room)
 
   @fill.start()
   var supplied: Size = 0, branches = 0
@@ -227,17 +254,16 @@ inline fn Processor.supply_from_cache(
   room: Int,
   on_complete: fn(Step, Effect),
 ) -> Cycle {
-  proved require @cache.is_filled(first)
-  proved require @backend.stop is none and @has_room_for(room)
-  claim @has_same_program(old self)
-  claim has_just_untouched(@cache, old self, @backend.completed)
-  claim @cache.built == old @cache.built and @cache.evicted == old @cache.evicted
+  proved require @cache.is_filled(first) and @cache.trace(first)[0].address == @backend.machine.pc
+  proved require @backend.stop is none and room > 0 and @has_room_for(room)
+  claim @has_supplied(old self, result.supplied, room)
 
   var place = first, trace = @cache.trace(first), used: Size = 0
   var overwritten: Address? = none, has_left_path = false
   while used < trace.size and used < room {
     invariant is_up_to_date(@cache, @fill, @backend) and keeps_to(@config, @cache, @fill)
     invariant @cache.is_filled(place) and trace == @cache.trace(place) and overwritten is none
+    invariant used > 0 or trace[0].address == @backend.machine.pc
     invariant are_fresh(trace, @backend) and fits_in_trace(trace, @config)
     invariant @backend.stop is none and @backend.completed.size == @counts.instructions + used
     invariant @backend.start == old @backend.start and @backend.limit == old @backend.limit
