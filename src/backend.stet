@@ -4,6 +4,8 @@ import ./isa { Address, Step }
 import ./machine { Effect, Image, Machine, Memory, Stop, is_current }
 import ./plain { Completion, Run }
 
+must only panic explicitly
+
 pub type Backend {
   pub readonly machine: Machine,
   pub readonly stop: Stop? = none,

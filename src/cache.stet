@@ -4,6 +4,8 @@ import ./census { Census, copies_in }
 import ./config { Positive, SetCount }
 import ./isa { Address, Step }
 
+must only panic explicitly
+
 // Decoded instructions, in the order in which they once ran. A branch's outcome is recorded as the
 // address of the step after it, which also works for a return or a computed jump.
 pub type Trace = List<Step> where it.size > 0
@@ -63,7 +65,11 @@ pub spec fn Cache.is_filled(self, place: Place) -> Bool {
   place.set < @sets.size and place.way < @sets[place.set].size
 }
 
-pub fn Cache.trace(self, place: Place) -> [Step] { @sets[place.set][place.way] }
+pub fn Cache.trace(self, place: Place) -> [Step] {
+  proved require @is_filled(place)
+
+  @sets[place.set][place.way]
+}
 
 // Whether any trace contains the word at this address.
 pub fn Cache.holds(self, address: Address) -> Bool {
@@ -87,6 +93,7 @@ pub fn Cache.find(self, start: Address) -> Place? {
 // The real path followed a trace for `used` steps, and then left it for `next`. This finds a trace
 // that goes the same way. Those before `place` in the set have already been ruled out.
 pub fn Cache.find_other_path(self, place: Place, used: Size, next: Address) -> Place? {
+  proved require @is_filled(place) and used <= @trace(place).size
   claim if result is some(found) {
     @is_filled(found) and @trace(found).size > used and @trace(found)[used].address == next
   }
@@ -114,6 +121,7 @@ fn is_same_path(first: [Step], second: [Step]) -> Bool {
 }
 
 pub fn Cache.mark_used(edit self, place: Place) {
+  proved require @is_filled(place)
   claim every trace: Trace { @has(trace) == (old self).has(trace) }
 
   edit traces = @sets[place.set]

@@ -2,6 +2,7 @@
 import parallel
 import ./config { Config }
 import ./machine { Image }
+import ./plain
 import ./processor { Processor, ends_the_same }
 import ./rules { Rule }
 
@@ -28,8 +29,26 @@ fn run_trial(image: Image, config: Config, rule: Rule, uncached: Processor) -> T
   // addresses and with the same effects. The runs stop in the same state, for the same reason.
   claim result.processor.backend.run() == uncached.backend.run()
 
+  // The cache can't make a program hang.
+  claim terminates
+
   var processor = Processor(image, config, rule)
-  processor.run((_, _) => {})
+  while processor.backend.stop is none {
+    invariant processor.is_settled() and processor.has_same_program(uncached)
+    decreases (
+      Int(processor.backend.stop is none),
+      max(uncached.counts.instructions + 1 - processor.counts.instructions, 0),
+    )
+
+    proof plain.never_passes_ending(
+      processor.backend.run(),
+      uncached.backend.run(),
+      uncached.backend.start,
+      config.limit,
+    )
+    _ = processor.cycle((_, _) => {})
+  }
+
   proof ends_the_same(processor, uncached)
   if not ends_alike(processor, uncached) { panic("the cache changed what the program did") }
   Trial { rule, processor }

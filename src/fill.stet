@@ -4,6 +4,8 @@ import ./config { Config }
 import ./isa { Address, Step }
 import ./rules { Rule }
 
+must only panic explicitly
+
 type State = idle | collecting | finished
 
 pub type FillUnit {
@@ -68,6 +70,7 @@ pub fn FillUnit.invalidate(edit self, address: Address) {
 }
 
 pub fn FillUnit.take_finished(edit self) -> Trace? {
+  claim never panics
   claim if result is some(trace) {
     trace == old @steps and @steps == []
   } else {

@@ -48,6 +48,14 @@ pub proof fn one_ending(first: Run, second: Run, start: Machine, limit: Int?) {
   stays_stopped(second.completed.size + 1, first.completed.size + 1, start, limit)
 }
 
+pub proof fn never_passes_ending(run: Run, ended: Run, start: Machine, limit: Int?) {
+  require run.is_plain(start, limit) and run.stop is none
+  require ended.is_plain(start, limit) and ended.stop is not none
+  claim run.completed.size <= ended.completed.size
+
+  stays_stopped(ended.completed.size + 1, run.completed.size, start, limit)
+}
+
 proof fn stays_stopped(turns: Int, later: Int, start: Machine, limit: Int?) {
   claim if 0 <= turns <= later and run_for(turns, start, limit).stop is not none {
     run_for(later, start, limit) == run_for(turns, start, limit)

@@ -2,39 +2,15 @@
 // instructions that come from a trace are run as they were stored, without reading memory again.
 import ./backend { Backend }
 import ./cache { Cache, Place, Trace, contains }
-import ./census { Census }
 import ./config { Config }
+import ./counts { Counts, Cycle, Outcome }
 import ./fill { FillUnit, fits_in_trace }
 import ./isa { Address, Step }
 import ./machine { Effect, Image, Machine, next_address }
 import ./plain { Completion }
 import ./rules { Rule }
 
-// How much of a trace a cycle used. On a miss, the instructions come from memory.
-pub type Outcome = hit | partial | miss
-
-pub data Cycle { outcome: Outcome, supplied: Size }
-
-pub data Counts {
-  instructions: Int = 0,
-  hits: Int = 0,
-  partial_hits: Int = 0,
-  misses: Int = 0,
-
-  // What the cache held at the end of each cycle, added up so that it can be averaged.
-  held: Int = 0,
-  duplicates: Int = 0,
-}
-
-pub fn Counts.cycles(self) -> Int { @hits + @partial_hits + @misses }
-
-spec fn Counts.has_added(self, before: Counts, cycle: Cycle, census: Census) -> Bool {
-  @hits == before.hits + Int(cycle.outcome is :hit)
-    and @partial_hits == before.partial_hits + Int(cycle.outcome is :partial)
-    and @misses == before.misses + Int(cycle.outcome is :miss)
-    and @held == before.held + census.held
-    and @duplicates == before.duplicates + census.duplicates
-}
+must only panic explicitly
 
 pub type Processor {
   pub readonly backend: Backend,
@@ -177,7 +153,7 @@ pub inline fn Processor.cycle(edit self, on_complete: fn(Step, Effect)) -> Cycle
   }
 
   @store_finished_trace()
-  if cycle.supplied > 0 { @count(cycle) }
+  if cycle.supplied > 0 { @counts.add_cycle(cycle, @cache.census) }
   if @backend.stop is none and @config.limit == @counts.instructions { @backend.stop_at_limit() }
   cycle
 }
@@ -190,16 +166,6 @@ fn Processor.store_finished_trace(edit self) {
 fn Processor.room(self) -> Int {
   limit = @config.limit else return @config.width
   min(@config.width, limit - @counts.instructions)
-}
-
-fn Processor.count(edit self, cycle: Cycle) {
-  @counts.held += @cache.census.held
-  @counts.duplicates += @cache.census.duplicates
-  match cycle.outcome {
-    :hit => @counts.hits += 1
-    :partial => @counts.partial_hits += 1
-    :miss => @counts.misses += 1
-  }
 }
 
 // What's true after a cycle's instructions have completed, wherever they came from.
@@ -242,7 +208,7 @@ inline fn Processor.supply_from_memory(
     if @backend.machine.pc != next_address(step.address) { break }
   }
 
-  @counts.instructions += supplied
+  @counts.add_instructions(supplied)
   Cycle { outcome: :miss, supplied }
 }
 
@@ -298,7 +264,7 @@ inline fn Processor.supply_from_cache(
   outcome: Outcome = if used == trace.size { :hit } else { :partial }
   @cache.mark_used(place)
   if overwritten is some(address) { invalidate(edit @cache, edit @fill, address) }
-  @counts.instructions += used
+  @counts.add_instructions(used)
   Cycle { outcome, supplied: used }
 }
 

@@ -3,7 +3,8 @@ import unicode { Align }
 import ./comparison { Comparison, Trial }
 import ./config { Positive }
 import ./copies { copies_table }
-import ./processor { Counts, Processor }
+import ./counts { Counts }
+import ./processor { Processor }
 
 pub fn report(comparison: Comparison, labels: Map<Text, Int>, top: Positive) -> Text {
   if comparison.uncached.counts.instructions == 0 { return "No instruction completed.\n" }

@@ -6,6 +6,8 @@
 import cli
 import ./isa { Step }
 
+must only panic explicitly
+
 pub table Rule | summary: Str {
   full         | "only when it's full"
   half         | "at the first branch or jump once it's half full"
