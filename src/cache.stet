@@ -27,6 +27,11 @@ pub type Cache {
   // No set has more traces than it has ways.
   claim every traces in @sets { traces.size <= @ways }
 
+  // Each trace is in the set where it will be looked for.
+  claim every set, traces in @sets {
+    every trace in traces { @set_for(trace[0].address) == set }
+  }
+
   // It never grows.
   claim every method { @sets.size == old @sets.size and @ways == old @ways }
 
@@ -61,6 +66,12 @@ pub fn Cache.new(sets: SetCount, ways: Positive) -> Cache {
 
 fn Cache.set_for(self, start: Address) -> Size { Int(start / 4) & (@sets.size - 1) }
 
+pub spec fn Cache.has_none_from(self, start: Address) -> Bool {
+  every trace: Trace {
+    if @has(trace) { trace[0].address != start }
+  }
+}
+
 pub spec fn Cache.is_filled(self, place: Place) -> Bool {
   place.set < @sets.size and place.way < @sets[place.set].size
 }
@@ -85,6 +96,7 @@ pub fn Cache.holds(self, address: Address) -> Bool {
 // Finds the most recently used trace that starts at this address.
 pub fn Cache.find(self, start: Address) -> Place? {
   claim if result is some(found) { @is_filled(found) and @trace(found)[0].address == start }
+  claim if result is none { @has_none_from(start) }
 
   set = @set_for(start)
   Place { set, way: try @sets[set].find_where(trace => trace[0].address == start) }

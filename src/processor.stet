@@ -136,6 +136,9 @@ pub inline fn Processor.cycle(edit self, on_complete: fn(Step, Effect)) -> Cycle
     @counts.has_added(old @counts, result, @cache.census)
   }
 
+  // It only goes to memory if no trace starts at the program counter.
+  claim if result.outcome is :miss { (old @cache).has_none_from(old @backend.machine.pc) }
+
   // Its writes remove every trace that has their bytes, and no other. The only other changes are
   // that one trace may be built, and one evicted for it.
   claim every trace: Trace {
@@ -222,7 +225,7 @@ inline fn Processor.supply_from_cache(
 ) -> Cycle {
   proved require @cache.is_filled(first) and @cache.trace(first)[0].address == @backend.machine.pc
   proved require @backend.stop is none and room > 0 and @has_room_for(room)
-  claim @has_supplied(old self, result.supplied, room)
+  claim @has_supplied(old self, result.supplied, room) and result.outcome is not :miss
 
   var place = first, trace = @cache.trace(first), used: Size = 0
   var overwritten: Address? = none, has_left_path = false
