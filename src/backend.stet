@@ -9,7 +9,10 @@ must only panic explicitly
 pub type Backend {
   pub readonly machine: Machine,
   pub readonly stop: Stop? = none,
+
+  // For proofs: what the machine has done, what `on_complete` was told, and how the run was set up.
   pub readonly completed: ProofOnly<List<Completion>> = proof_only([]),
+  pub readonly reported: ProofOnly<List<Completion>> = proof_only([]),
   pub readonly start: ProofOnly<Machine>,
   pub readonly limit: ProofOnly<Int?>,
 }
@@ -22,6 +25,10 @@ pub spec fn Backend.run(self) -> Run {
 }
 
 pub spec fn Backend.can_continue(self) -> Bool { @stop is none and @limit != @completed.size }
+
+pub spec fn Backend.can_execute(self, step: Step) -> Bool {
+  @can_continue() and step.address == @machine.pc and is_current(step, @machine.memory)
+}
 
 // Whether a copy of this step may be kept.
 pub spec fn Backend.is_fresh(self, step: Step) -> Bool {
@@ -69,8 +76,16 @@ pub inline fn Backend.fetch(edit self) -> Step? {
 
 // If the step faults, this stops the run and returns none.
 pub inline fn Backend.complete(edit self, step: Step, on_complete: fn(Step, Effect)) -> Effect? {
-  proved require @can_continue()
-  proved require step.address == @machine.pc and is_current(step, @machine.memory)
+  proved require @can_execute(step)
+
+  effect = try @execute(step)
+  on_complete(step, effect)
+  @reported = proof_only(@reported + [Completion { step, effect }])
+  effect
+}
+
+inline fn Backend.execute(edit self, step: Step) -> Effect? {
+  proved require @can_execute(step)
 
   claim if result is some(effect) {
     @completed == old @completed + [Completion { step, effect }]
@@ -95,7 +110,6 @@ pub inline fn Backend.complete(edit self, step: Step, on_complete: fn(Step, Effe
 
   if effect is :halted { @stop = :halted }
   @completed = proof_only(@completed + [Completion { step, effect }])
-  on_complete(step, effect)
   effect
 }
 

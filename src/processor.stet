@@ -25,7 +25,8 @@ pub type Processor {
   // The cache has no more traces than were configured, and no longer ones.
   claim keeps_to(@config, @cache, @fill)
 
-  // Each completed instruction is counted once.
+  // Each completed instruction is reported once, in order, and counted once.
+  claim @backend.reported == @backend.completed
   claim @counts.instructions == @backend.completed.size
   claim @backend.limit == @config.limit and @has_room_for(0)
 
@@ -78,6 +79,10 @@ spec fn is_up_to_date(cache: Cache, fill: FillUnit, backend: Backend) -> Bool {
 
 spec fn are_fresh(steps: [Step], backend: Backend) -> Bool {
   every step in steps { backend.is_fresh(step) }
+}
+
+spec fn are_fresh_except(steps: [Step], backend: Backend, written: Address?) -> Bool {
+  every step in steps { backend.is_fresh(step) or written == step.address }
 }
 
 // Whether the trace was in the cache `before`, and no instruction since then has written to it.
@@ -161,6 +166,17 @@ pub inline fn Processor.cycle(edit self, on_complete: fn(Step, Effect)) -> Cycle
   cycle
 }
 
+// A claim can't name a callback's calls, so this passes one that lists them. It's only here to
+// be proved.
+pub fn Processor.calls_in_cycle(edit self, edit listed: List<Completion>) {
+  proved require @backend.can_continue() and listed == @backend.reported
+
+  // A cycle calls `on_complete` once for each instruction that completes, in order, and no more.
+  claim listed == @backend.reported and listed == @backend.completed
+
+  _ = @cycle((step, effect) => { listed.push(Completion { step, effect }) })
+}
+
 fn Processor.store_finished_trace(edit self) {
   if @fill.take_finished() is some(trace) { @cache.insert(trace) }
 }
@@ -197,6 +213,7 @@ inline fn Processor.supply_from_memory(
     invariant is_up_to_date(@cache, @fill, @backend) and keeps_to(@config, @cache, @fill)
     invariant @backend.stop is none and @backend.completed.size == @counts.instructions + supplied
     invariant @backend.start == old @backend.start and @backend.limit == old @backend.limit
+    invariant @backend.reported == @backend.completed
     invariant has_just_untouched(@cache, old self, @backend.completed)
 
     step = @backend.fetch() else break
@@ -211,6 +228,7 @@ inline fn Processor.supply_from_memory(
     if @backend.machine.pc != next_address(step.address) { break }
   }
 
+  prove is_up_to_date(@cache, @fill, @backend)
   @counts.add_instructions(supplied)
   Cycle { outcome: :miss, supplied }
 }
@@ -236,6 +254,7 @@ inline fn Processor.supply_from_cache(
     invariant are_fresh(trace, @backend) and fits_in_trace(trace, @config)
     invariant @backend.stop is none and @backend.completed.size == @counts.instructions + used
     invariant @backend.start == old @backend.start and @backend.limit == old @backend.limit
+    invariant @backend.reported == @backend.completed
     invariant has_just_untouched(@cache, old self, @backend.completed)
 
     if trace[used].address != @backend.machine.pc {
@@ -260,9 +279,18 @@ inline fn Processor.supply_from_cache(
     }
   }
 
+  prove are_fresh_except(@fill.steps, @backend, overwritten)
+  prove every other: Trace {
+    if @cache.has(other) { are_fresh_except(other, @backend, overwritten) }
+  }
+
+  prove are_fresh_except(trace, @backend, overwritten)
+  prove @backend.run().is_plain(@backend.start, @backend.limit)
+
   // The path that no trace had becomes a new one, which repeats the steps that were used.
   if has_left_path { @fill.start() }
   @fill.add_all(trace[..used])
+  prove are_fresh_except(@fill.steps, @backend, overwritten)
 
   outcome: Outcome = if used == trace.size { :hit } else { :partial }
   @cache.mark_used(place)
