@@ -30,6 +30,18 @@ test "the instructions with the most copies are listed in the program's order" {
     """
 }
 
+test "a rule that never stored an instruction shows no copies of it" {
+  // This halts before `full` has the three branches that would end its first trace.
+  source = "li r1, 2\nagain: addi r1, r1, -1\nbne r1, r0, again\nhalt"
+  expect table_for(source, 1) == """
+    Most copies in the cache at once, for 1 of 2 duplicated instructions:
+
+    address  label  instruction      full  loops
+    0x0004   again  addi r1, r1, -1     0      2
+
+    """
+}
+
 expect table_for("halt", 3) == "No instruction was in the cache more than once.\n"
 
 test "an address is named by the last label before it" {

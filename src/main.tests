@@ -65,6 +65,19 @@ test "a fault is reported after the instructions that did complete" with scenari
   })
 }
 
+test "a fault in the middle of a trace is reported as it is with the cache off" with scenarios {
+  with_tool(() => {
+    write_file("odd.asm", "again: addi r1, r1, 1\nshr r2, r1, 4\nlw r3, 0(r2)\njmp again")
+    uncached = run_command("log odd.asm --limit 99")
+    expect uncached.stdout.lines().size == 62 and uncached.exit_code == 1
+    expect uncached.stderr
+      == "tracecache: fault at 0x0008: the address 0x0001 isn't a multiple of 4\n"
+    for rule in Rule.all {
+      expect run_command("log odd.asm --limit 99 -r {rule.name}") == uncached
+    }
+  })
+}
+
 // Without the cache this takes 11 cycles. `full` takes 9: after 6 misses it has a trace of three
 // turns of the loop, which hits once and is then partly used. `loops` gets one turn a cycle.
 test "run prints the program's output, and then compares the rules" with scenarios {

@@ -1,3 +1,5 @@
+import ./assembler
+
 fn counts(cycles: Int, average_duplicates: Int) -> Counts {
   Counts { hits: cycles, duplicates: cycles * average_duplicates }
 }
@@ -10,4 +12,11 @@ test "a rule beats another if it's no worse in either way, and they don't tie" {
 
   // The faster run has the smaller total of duplicates, but the larger average.
   expect not beats(counts(10, 6), counts(20, 5))
+}
+
+test "a rule that another one beats gets no star" {
+  // `loops` stores each instruction once too, and supplies both in one cycle.
+  image = assembler.assemble("jmp 8\nhalt\njmp 0").image
+  results = comparison.compare(image, config.Config { limit: 40 }, [:loops, :blocks], _ => {})
+  expect results.trials.map(trial => speed_row(trial, results)[0]) == ["loops *", "blocks"]
 }
