@@ -65,6 +65,7 @@ pub inline fn Backend.fetch(edit self) -> Step? {
     step.address == @machine.pc and is_current(step, @machine.memory)
   }
 
+  // If this faults, so does the plain run's next turn.
   proof plain.stays_plain(@run(), @start, @limit)
   instruction = @machine.fetch() catch fault {
     @stop = :faulted(fault)

@@ -50,8 +50,6 @@ pub fn Census.add(edit self, steps: [Step]) {
       @copies_of(address) == (old self).copies_of(address) + copies_in(steps[..at], address)
     }
 
-    invariant @has_peaks_since(old self)
-
     word = step.address / 4
     copies = @copies[word] + 1
     @copies[word] = copies

@@ -76,8 +76,6 @@ fn run(file: cli.File, config: Config, options: RunOptions) {
 fn log(file: cli.File, config: Config, options: LogOptions) {
   var processor = Processor(load(file).image, config, options.rule)
   while processor.backend.stop is none {
-    invariant processor.is_settled()
-
     cycle = processor.cycle((step, effect) => {
       output = if effect is :output(value) { "  ; {value}" } else { "" }
       Console.print("{address_text(step.address)}  {step.instruction}{output}")

@@ -120,11 +120,7 @@ pub fn Processor.run(edit self, on_complete: fn(Step, Effect)) {
   proved require @is_settled()
   claim @backend.stop is not none and @has_same_program(old self)
 
-  while @backend.stop is none {
-    invariant @is_settled() and @has_same_program(old self)
-
-    _ = @cycle(on_complete)
-  }
+  while @backend.stop is none { _ = @cycle(on_complete) }
 }
 
 // A fetch whose first instruction faults has supplied nothing, and isn't counted as a cycle.
