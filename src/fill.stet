@@ -2,12 +2,13 @@
 import cost
 import ./cache { Trace, contains }
 import ./config { Config }
-import ./isa { Address, Step }
+import ./isa { Address, Step, memory_words }
 import ./rules { Rule }
 
 must only panic explicitly
 
 type State = idle | collecting | finished
+type WordFlags = List<Bool> where it.size == memory_words
 
 pub type FillUnit {
   rule: Rule?,  // With no rule, the cache is off, and no trace is ever started.
@@ -15,9 +16,11 @@ pub type FillUnit {
   state: State = :idle,
   pub readonly steps: List<Step> = [],
   branches: Int = 0,
+  has_word: WordFlags = List.filled(memory_words, false),  // Which words of memory are in `steps`.
 }
   claim fits_in_trace(@steps, @config)
   claim @branches == branches_in(@steps)
+  claim every address: Address { @has_word[address / 4] == contains(@steps, address) }
   claim if @state is :finished {
     @steps.size > 0
   } else {
@@ -49,6 +52,7 @@ pub fn FillUnit.add(edit self, step: Step) {
 
   if @is_collecting() and @rule is some(rule) {
     @steps.push(step)
+    @has_word[step.address / 4] = true
     @branches += Int(step.instruction.is_branch())
     is_full = @steps.size >= @config.width or @branches >= @config.branches
     if is_full or rule.ends_trace(step, @steps.size, @config.width) { @state = :finished }
@@ -70,7 +74,7 @@ pub fn FillUnit.invalidate(edit self, address: Address) {
   // A write to data doesn't get slower as the trace gets longer.
   claim if not contains(old @steps, address) { cost.steps() <= 4 }
 
-  if @steps.any(step => step.address == address) { @reset() }
+  if @has_word[address / 4] { @reset() }
 }
 
 pub fn FillUnit.take_finished(edit self) -> Trace? {
@@ -88,6 +92,14 @@ pub fn FillUnit.take_finished(edit self) -> Trace? {
 }
 
 fn FillUnit.reset(edit self) {
+  for at, step in @steps {
+    invariant every address: Address {
+      @has_word[address / 4] == (contains(@steps, address) and not contains(@steps[..at], address))
+    }
+
+    @has_word[step.address / 4] = false
+  }
+
   @state = :idle
   @steps.clear()
   @branches = 0
