@@ -41,6 +41,16 @@ test "a program that can't be loaded is refused" with scenarios {
   })
 }
 
+test "bytes that aren't UTF-8 are a mistake in the program, except in a comment" with scenarios {
+  with_tool(() => {
+    write_file("latin.asm", concat(["halt\ncaf", [0xe9], ": halt"]))
+    expect run_command("log latin.asm") == failure(1, "latin.asm:2: 'caf\u{fffd}' can't be a label")
+
+    write_file("latin.asm", concat(["halt ; caf", [0xe9]]))
+    expect run_command("log latin.asm") == CommandResult { stdout: "0x0000  halt\n" }
+  })
+}
+
 test "log lists each completed instruction, with what it printed" with scenarios {
   with_tool(() => {
     expected = """
