@@ -44,7 +44,7 @@ const exit_bad_usage = 2
 
 fn load(file: cli.File) -> Program {
   if file.text().ends_with(".asm") {
-    return assembler.assemble(io.read_text(file.path())) catch AssemblyError(e) {
+    return assembler.assemble(io.read(file.path()).utf8_lossy()) catch AssemblyError(e) {
       fail Failure {
         exit_code: exit_bad_program,
         message: "{file.text()}:{e.line_number}: {e.message}",
