@@ -27,6 +27,24 @@ test "assemble saves a program's bytes" with scenarios {
   })
 }
 
+test "assemble takes assembly, whatever the file's name" with scenarios {
+  with_tool(() => {
+    for name in ["halt.s", "HALT.ASM", "halt"] {
+      write_file(name, "halt")
+      expect run_command("assemble {name} -o {name}.bin") == CommandResult {}
+      expect read_file_bytes("{name}.bin") == [1, 0, 0, 0]
+    }
+  })
+}
+
+test "assemble with its two files swapped leaves the source alone" with scenarios {
+  with_tool(() => {
+    expect run_command("assemble countdown.asm -o countdown.bin") == CommandResult {}
+    expect run_command("assemble countdown.bin -o countdown.asm").exit_code == 1
+    expect scenarios.read_file("countdown.asm") == countdown
+  })
+}
+
 test "a program that can't be loaded is refused" with scenarios {
   with_tool(() => {
     write_file("typo.asm", "halt\njmp nowhere\n")
