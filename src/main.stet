@@ -42,6 +42,11 @@ type Failure { exit_code: u8, message: Text }
 const exit_bad_program = 1
 const exit_bad_usage = 2
 
+// All that's ever saved is what the assembler made.
+claim before io.save(_, bytes) {
+  any assembler.assemble(_) returned program { program.image == bytes }
+}
+
 fn load(file: cli.File) -> Program {
   if file.text().ends_with(".asm") {
     return assembler.assemble(io.read(file.path()).utf8_lossy()) catch AssemblyError(e) {
