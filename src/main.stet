@@ -12,11 +12,11 @@ import ./report
 import ./rules { Rule }
 
 // Emulates a machine with a trace cache. A PROGRAM is the machine's bytes, or assembly if its name
-// ends in .asm.
+// ends in .asm. A SOURCE is assembly, whatever its name.
 type Command =
-  | run(program: cli.File, Config, RunOptions)    // run a program, and compare the rules
-  | log(program: cli.File, Config, LogOptions)    // list the instructions as they complete
-  | assemble(program: cli.File, AssembleOptions)  // save a program's bytes
+  | run(program: cli.File, Config, RunOptions)   // run a program, and compare the rules
+  | log(program: cli.File, Config, LogOptions)   // list the instructions as they complete
+  | assemble(source: cli.File, AssembleOptions)  // save a program's bytes
 
 data RunOptions {
   rules: List<Rule>,   // compare only the rules that are named
@@ -47,15 +47,17 @@ claim before io.save(_, bytes) {
   any assembler.assemble(_) returned program { program.image == bytes }
 }
 
-fn load(file: cli.File) -> Program {
-  if file.text().ends_with(".asm") {
-    return assembler.assemble(io.read(file.path()).utf8_lossy()) catch AssemblyError(e) {
-      fail Failure {
-        exit_code: exit_bad_program,
-        message: "{file.text()}:{e.line_number}: {e.message}",
-      }
+fn load_assembly(file: cli.File) -> Program {
+  assembler.assemble(io.read(file.path()).utf8_lossy()) catch AssemblyError(e) {
+    fail Failure {
+      exit_code: exit_bad_program,
+      message: "{file.text()}:{e.line_number}: {e.message}",
     }
   }
+}
+
+fn load(file: cli.File) -> Program {
+  if file.text().ends_with(".asm") { return load_assembly(file) }
 
   bytes = io.read(
     file.path(),
@@ -104,7 +106,7 @@ fn fail_if_faulted(processor: Processor) {
 }
 
 fn save_bytes(file: cli.File, options: AssembleOptions) {
-  program = load(file)
+  program = load_assembly(file)
   if io.is_same_file(file.path(), options.out.path()) {
     fail Failure { exit_code: exit_bad_usage, message: "--out would overwrite the program" }
   }

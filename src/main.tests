@@ -52,7 +52,7 @@ test "a program that can't be loaded is refused" with scenarios {
       == failure(1, "typo.asm:2: the label 'nowhere' isn't defined")
 
     write_file("large.bin", List.filled(65537, u8(1)))
-    expect run_command("assemble large.bin -o out")
+    expect run_command("run large.bin")
       == failure(1, "large.bin: the program doesn't fit in 64 KiB of memory")
     expect run_command("assemble missing -o out") == failure(2, `"missing": no such file or folder`)
     expect read_file_bytes("out") is none
