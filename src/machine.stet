@@ -77,6 +77,15 @@ pub inline fn Machine.execute(edit self, instruction: Instruction) -> Effect {
     (succeeds and result == :stored(other)) or @memory[other / 4] == (old @memory)[other / 4]
   }
 
+  // A store reports the word that it addresses, even if that keeps its value. Nothing else does.
+  claim if succeeds {
+    (result is :stored(_)) == (instruction.op is :store_word | :store_byte)
+  }
+
+  claim if succeeds and result is :stored(written) {
+    written <= ((old @registers)[instruction.b] + instruction.operand) % memory_bytes < written + 4
+  }
+
   a = @registers[instruction.a]
   b = @registers[instruction.b]
   c = @registers[instruction.c()]
