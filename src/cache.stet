@@ -97,7 +97,7 @@ pub fn Cache.holds(self, address: Address) -> Bool {
 // Finds the most recently used trace that starts at this address.
 pub fn Cache.find(self, start: Address) -> Place? {
   claim if result is some(found) { @is_filled(found) and @trace(found)[0].address == start }
-  claim if result is none { @has_none_from(start) }
+  claim (result is none) == @has_none_from(start)
 
   set = @set_for(start)
   Place { set, way: try @sets[set].find_where(trace => trace[0].address == start) }

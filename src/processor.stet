@@ -137,8 +137,8 @@ pub inline fn Processor.cycle(edit self, on_complete: fn(Step, Effect)) -> Cycle
     @counts.has_added(old @counts, result, @cache.census)
   }
 
-  // It only goes to memory if no trace starts at the program counter.
-  claim if result.outcome is :miss { (old @cache).has_none_from(old @backend.machine.pc) }
+  // It's a miss exactly when no trace starts at the program counter.
+  claim (result.outcome is :miss) == (old @cache).has_none_from(old @backend.machine.pc)
 
   // Its writes remove every trace that has their bytes, and no other. The only other changes are
   // that one trace may be built, and one evicted for it.
@@ -170,7 +170,13 @@ pub fn Processor.calls_in_cycle(edit self, edit listed: List<Completion>) {
   // A cycle calls `on_complete` once for each instruction that completes, in order, and no more.
   claim listed == @backend.reported and listed == @backend.completed
 
-  _ = @cycle((step, effect) => { listed.push(Completion { step, effect }) })
+  _ = @cycle((step, effect) => {
+    spec before = listed
+    listed.push(Completion { step, effect })
+
+    // This puts it as the back end does. Without it, the search is long and often fails.
+    prove listed == before + [Completion { step, effect }]
+  })
 }
 
 fn Processor.store_finished_trace(edit self) {
@@ -201,7 +207,7 @@ inline fn Processor.supply_from_memory(
   on_complete: fn(Step, Effect),
 ) -> Cycle {
   proved require @backend.stop is none and room > 0 and @has_room_for(room)
-  claim @has_supplied(old self, result.supplied, room)
+  claim @has_supplied(old self, result.supplied, room) and result.outcome is :miss
 
   @fill.start()
   var supplied: Size = 0, branches = 0
