@@ -13,6 +13,16 @@ pub data Comparison { config: Config, uncached: Processor, trials: List<Trial> }
 
 // Calls `on_output` with each number that the program prints, in the run without a cache.
 pub fn compare(image: Image, config: Config, rules: [Rule], on_output: fn(i32)) -> Comparison {
+  claim result.config == config and result.uncached.is_loaded_with(image, config, none)
+
+  // Each rule is run on the hardware that was asked for, and completes the same instructions.
+  claim result.trials.size == rules.size
+  claim every at, trial in result.trials {
+    trial.rule == rules[at]
+      and trial.processor.is_loaded_with(image, config, trial.rule)
+      and trial.processor.backend.run() == result.uncached.backend.run()
+  }
+
   var uncached = Processor(image, config, none)
   uncached.run((_, effect) => {
     if effect is :output(value) { on_output(value) }
@@ -23,7 +33,8 @@ pub fn compare(image: Image, config: Config, rules: [Rule], on_output: fn(i32)) 
 }
 
 fn run_trial(image: Image, config: Config, rule: Rule, uncached: Processor) -> Trial {
-  proved require uncached.is_loaded_with(image, config) and uncached.backend.stop is not none
+  proved require uncached.is_loaded_with(image, config, none) and uncached.backend.stop is not none
+  claim result.rule == rule and result.processor.is_loaded_with(image, config, rule)
 
   // The same instructions complete with the cache on or off: in the same order, at the same
   // addresses and with the same effects. The runs stop in the same state, for the same reason.

@@ -11,7 +11,7 @@ type State = idle | collecting | finished
 type WordFlags = List<Bool> where it.size == memory_words
 
 pub type FillUnit {
-  rule: Rule?,  // With no rule, the cache is off, and no trace is ever started.
+  pub readonly rule: Rule?,  // With no rule, the cache is off, and no trace is ever started.
   pub readonly config: Config,
   state: State = :idle,
   pub readonly steps: List<Step> = [],

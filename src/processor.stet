@@ -24,6 +24,7 @@ pub type Processor {
 
   // The cache has no more traces than were configured, and no longer ones.
   claim keeps_to(@config, @cache, @fill)
+  claim every method { @config == old @config and @fill.rule == old @fill.rule }
 
   // Each completed instruction is reported once, in order, and counted once.
   claim @backend.reported == @backend.completed
@@ -43,8 +44,8 @@ pub spec fn Processor.has_same_program(self, other: Processor) -> Bool {
   @backend.start == other.backend.start and @backend.limit == other.backend.limit
 }
 
-pub spec fn Processor.is_loaded_with(self, image: Image, config: Config) -> Bool {
-  @backend.start == Machine(image) and @backend.limit == config.limit
+pub spec fn Processor.is_loaded_with(self, image: Image, config: Config, rule: Rule?) -> Bool {
+  @backend.start == Machine(image) and @config == config and @fill.rule == rule
 }
 
 // Two runs of one program complete the same instructions and stop in the same way, whatever their
@@ -104,7 +105,7 @@ spec fn has_just_untouched(cache: Cache, before: Processor, completed: [Completi
 
 // With no rule, the cache is off.
 pub fn Processor.new(image: Image, config: Config, rule: Rule?) -> Processor {
-  claim result.is_loaded_with(image, config)
+  claim result.is_loaded_with(image, config, rule)
   claim result.backend.completed == [] and result.is_settled()
 
   Processor {
