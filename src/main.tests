@@ -1,5 +1,7 @@
 // These tests run the real main on a simulated machine.
 import server/scenarios { CommandResult, read_file_bytes, run_command, write_file }
+import ./fetch_model { Model, ModelCycle }
+import ./reference
 
 const countdown = """
         li   r1, 3
@@ -187,5 +189,66 @@ test "log shows the cycles if it's asked to" with scenarios {
       """
     expect run_command("log spin.asm --limit 4 --rule loops --cycles")
       == CommandResult { stdout: expected }
+  })
+}
+
+// The cycles that supplied something, and so are counted.
+fn counted(model: Model) -> List<ModelCycle> { model.cycles.filter(cycle => cycle.supplied > 0) }
+
+// A rule's row of the report as README.md defines it, from "per cycle" on.
+fn expected_figures(model: Model, uncached: Model) -> List<Text> {
+  cycles = counted(model)
+  size = F64(cycles.size)
+  held = F64(cycles.sum(cycle => cycle.held))
+  duplicates = F64(cycles.sum(cycle => cycle.duplicates))
+  var figures: List<Text> = [
+    (F64(cycles.sum(cycle => cycle.supplied)) / size).to_fixed(2),
+    (F64(counted(uncached).size) / size).to_fixed(2) + "x",
+  ]
+  for outcome in ["hit", "partial", "miss"] {
+    figures.push(percent(F64(cycles.count(cycle => cycle.outcome == outcome)) / size))
+  }
+
+  for total in [held, duplicates] { figures.push((total / size).to_fixed(1)) }
+  figures.push(if held == 0.0 { "-" } else { percent(duplicates / held) })
+  for count in [model.built, model.evicted, model.overwritten] { figures.push("{count}") }
+  figures
+}
+
+fn percent(share: F64) -> Text { (100.0 * share).to_fixed(1) + "%" }
+
+fn last_words(line: Str, count: Size) -> List<Text> {
+  line.words().list().last_items(count).map(word => "{word}")
+}
+
+type Small = Int where 1 <= it <= 4
+type Width = Int where 1 <= it <= 12
+data Sizes { set_bits: Small, ways: Small, width: Width, branches: Small, top: Width }
+
+test "run prints the slow model's figures for the sizes that it's given" (
+  seed: u64,
+  sizes: Sizes,
+  rule: Rule,
+) with scenarios {
+  Sizes { set_bits, ways, width, branches, top } = sizes
+  config = Config { sets: 1 << (set_bits - 1), ways, width, branches }
+  image = reference.random_program(seed)
+  execution = reference.execute(image, 200)
+  uncached = fetch_model.simulate_fetch(execution, config, none)
+  model = fetch_model.simulate_fetch(execution, config, rule)
+  with_tool(() => {
+    write_file("random", image)
+    options = "--sets {config.sets} --ways {ways} --width {width} --branches {branches}"
+    printed = run_command("run random {options} --limit 200 --top {top} -r {rule.name}").stdout
+    lines = printed.lines()
+    off = lines.find_where(line => line.starts_with("off ")) else panic("the report has no table")
+    expect last_words(lines[off], 2) == expected_figures(uncached, uncached)[..2]
+    expect last_words(lines[off + 1], 11) == expected_figures(model, uncached)
+
+    duplicated = model.peaks.entry_list().filter(peak => peak.value > 1)
+    worst = duplicated.sorted_by(peak => (-peak.value, peak.key)).first_items(top)
+    rows = lines.filter(line => line.starts_with("0x"))
+    expect rows.map(row => "{row[..6]} {last_words(row, 1)[0]}")
+      == worst.sorted_by(peak => peak.key).map(peak => "0x{peak.key.hex(4)} {peak.value}")
   })
 }
