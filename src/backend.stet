@@ -117,6 +117,5 @@ inline fn Backend.execute(edit self, step: Step) -> Effect? {
 pub fn Backend.stop_at_limit(edit self) {
   proved require @stop is none and @limit == @completed.size
 
-  proof plain.stays_plain(@run(), @start, @limit)
   @stop = :limit_reached
 }
