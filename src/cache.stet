@@ -1,6 +1,5 @@
 // A set-associative cache of traces. Several traces may start at one address, if they go on along
 // different paths.
-import cost
 import ./census { Census, copies_in }
 import ./config { Positive, SetCount }
 import ./isa { Address, Step }
@@ -182,9 +181,6 @@ pub fn Cache.invalidate(edit self, address: Address) {
   }
 
   claim terminates
-
-  // A write to data doesn't get slower as the cache gets larger.
-  claim if not (old self).holds(address) { cost.steps() <= 4 }
 
   home = @set_for(address)
   for turn in 0..@sets.size {

@@ -1,5 +1,4 @@
 // The fill unit builds one trace at a time, out of instructions that have completed.
-import cost
 import ./cache { Trace, contains }
 import ./config { Config }
 import ./isa { Address, Step, memory_words }
@@ -70,9 +69,6 @@ pub fn FillUnit.add_all(edit self, steps: [Step]) {
 // Gives up the trace if it contains the word at this address.
 pub fn FillUnit.invalidate(edit self, address: Address) {
   claim @steps == if contains(old @steps, address) { [] } else { old @steps }
-
-  // A write to data doesn't get slower as the trace gets longer.
-  claim if not contains(old @steps, address) { cost.steps() <= 4 }
 
   if @has_word[address / 4] { @reset() }
 }

@@ -10,3 +10,7 @@ ASM
 
 timeout 30 "$PROGRAM" run stores.asm --rule full --width 1000000 --limit 3000000 > report
 grep -q '^0x0004 .* jmp 0x0000  *500,000$' report
+
+# Nor may a store to data search the cache's sets.
+timeout 30 "$PROGRAM" run stores.asm --rule full --sets 16384 --limit 40000000 > report
+grep -q '^The program was stopped after 40,000,000 instructions' report
