@@ -1,25 +1,30 @@
 # Notes
 
 ## Open questions
-SPEC.md is a brief, so these were decided here.
-- **How is a trace chosen when several start at one address?** Prediction is perfect: the one that follows the real path furthest is used. So the report measures the cache and its ending rules, and not a predictor.
-- **What does a cycle cost?** Every fetch takes one cycle, from the cache or from memory, and nothing else takes any. A partial match has no penalty.
-- **What counts as wasted space?** Every copy of an instruction after the first, averaged over the cycles of the run. The unused room at the end of a short trace isn't counted.
-- **Should output survive a kill?** Output to a file or a pipe is buffered, so killing a program that never halts loses its last lines. `--limit` stops one without loss. Writing each line at once would keep them, but slow a program that prints a lot.
-- **How large a cache has to be fast?** A fetch searches the traces of one set, and a write to cached code may search every set. With thousands of ways or sets, an unlucky program runs about a hundred times slower. An index by address would avoid that, at some cost to every run.
+None.
 
 ## Rules that must always hold
-1. My program completes exactly the same instructions, in the same order, with the cache on or off.
+1. My program completes exactly the same instructions, in the same order, with the cache on or off, and under every predictor.
 2. A trace is used only as far as its branch outcomes agree with the path that my program really takes.
 3. When my program writes to code, every trace that contains those bytes is removed, and no other.
 4. The cache never has more traces, or longer ones, than I configured.
 5. The report's counts are true: each completed instruction is counted once, and the copies that it reports are the copies that the cache held.
 6. No program, however damaged, crashes the emulator. A bad instruction stops the machine with a message.
 7. `assemble` saves nothing unless my source assembles, and never saves over that source.
+8. A guess depends only on what ran before it, so the same guesses are wrong with the cache on or off, under every rule and size.
+9. Each wrong guess ends its cycle and costs the penalty exactly once. Nothing else loses a cycle.
 
 ## Other rules
+- Wasted space is every copy of an instruction after the first. The unused room at the end of a short trace isn't counted.
+- Output needn't survive a kill. To a file or a pipe it's buffered, so killing a program that never halts loses its last lines. `--limit` stops one without loss.
+- A cache with thousands of sets or ways needn't be fast.
 - A trace that `--limit` cuts short counts as a partial match.
 - Where code was rewritten, the table of copies shows the instruction that the address had when it first reached its most copies.
-- Of addresses with equally many copies, `--top` keeps the lowest.
+- Of addresses with equally many copies, or equally many wrong guesses, `--top` keeps the lowest.
+- Where code was rewritten, the table of wrong guesses counts every guess at the address, and shows the instruction that it had at its last wrong one.
+- A bad value for a predictor's option is refused even if that predictor wouldn't use it.
+- A `ret` or `jr` that faults isn't guessed, and loses no cycle.
+- The word after 0xfffc is 0x0000, both for a branch to the next word and for a return address.
+- `log` writes its numbers without commas, as in `cycle 1002: miss, then 1000 lost`.
 - A line of assembly ends at LF or CR LF, so a comment goes on past a CR alone. A comment may have bytes that aren't UTF-8.
 - In assembly, only a decimal number may have a minus sign, and there's no subtraction: write `end + -4`.
