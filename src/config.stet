@@ -8,6 +8,23 @@ pub type Positive = Int where it >= 1, "must be at least 1"
 pub type SetCount = Int
   where 1 <= it <= memory_words and it.is_power_of_two(), "must be a power of two, up to 16384"
 
+pub type PredictorKind = perfect | static | bimodal | gshare
+pub type Penalty = Int where 0 <= it <= 1000, "must be from 0 to 1000"
+
+pub type CounterCount = Int
+  where 1 <= it <= 65536 and it.is_power_of_two(), "must be a power of two, up to 65536"
+
+pub type HistoryBits = Int where 0 <= it <= 16, "must be from 0 to 16"
+pub type ReturnCount = Int where 0 <= it <= 1000, "must be from 0 to 1000"
+
+pub data Prediction {
+  predictor: PredictorKind = :perfect,  // how the next address is guessed
+  penalty: Penalty = 10,                // cycles lost to each wrong guess
+  counters: CounterCount = 1024,        // counters in bimodal and gshare
+  history: HistoryBits = 8,             // branch outcomes that gshare remembers
+  returns: ReturnCount = 16,            // return addresses that are remembered
+}
+
 // The comments beside the fields are the command line's help.
 pub data Config {
   sets: SetCount = 64,      // sets in the cache
