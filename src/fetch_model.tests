@@ -1,6 +1,7 @@
 // A slow model of the fetch unit, written from README.md. It's given the whole path in advance, and
 // keeps its traces in one list of addresses. It shares no code with the emulator.
-import ./config { Config }
+import ./config { Config, Prediction }
+import ./guess_model
 import ./reference { Completed, Execution }
 import ./rules { Rule }
 
@@ -8,6 +9,7 @@ import ./rules { Rule }
 pub data ModelCycle {
   outcome: Text,
   supplied: Int,
+  lost: Int?,  // The penalty, if it ended at a wrong guess.
   traces: List<List<Int>>,
   held: Int,
   duplicates: Int,
@@ -16,6 +18,7 @@ pub data ModelCycle {
 pub data Model {
   config: Config,
   rule: Rule?,
+  penalty: Int,
   traces: List<List<Int>> = [],  // The least recently used is first.
   filling: List<Completed>? = none,
   cycles: List<ModelCycle> = [],
@@ -28,14 +31,25 @@ pub data Model {
 // A faulting instruction is on the path, and is fetched like any other, but is never supplied.
 const faulting_word = 0
 
-pub fn simulate_fetch(execution: Execution, config: Config, rule: Rule?) -> Model {
+pub fn simulate_fetch(
+  execution: Execution,
+  config: Config,
+  rule: Rule?,
+  prediction: Prediction = Prediction {},
+) -> Model {
   var path = copy execution.completed
   if execution.faulted_at is some(address) {
     path.push(Completed { address, word: faulting_word, next: address, written: [], output: none })
   }
 
-  var model = Model { config, rule }, at = 0
-  while at < path.size { at += model.cycle(path[at..].first_items(config.width)) }
+  guesses = guess_model.wrong_guesses(execution.completed, prediction)
+  var model = Model { config, rule, penalty: prediction.penalty }, at = 0
+  while at < path.size {
+    // The fetch unit can't see past a wrong guess.
+    wrong = guesses[at..].first_items(config.width).find_where(is_wrong => is_wrong == true)
+    visible = if wrong is some(last) { last + 1 } else { config.width }
+    at += model.cycle(path[at..].first_items(visible), wrong)
+  }
 
   model
 }
@@ -70,8 +84,8 @@ fn Model.is_finished(self, trace: [Completed]) -> Bool {
   }
 }
 
-// Returns how many of the instructions ahead were fetched.
-fn Model.cycle(edit self, ahead: [Completed]) -> Int {
+// Returns how many of the instructions ahead were fetched. `wrong` is the one that's guessed wrong.
+fn Model.cycle(edit self, ahead: [Completed], wrong: Int?) -> Int {
   // A write to cached code ends a cycle that comes from the cache.
   first_write = ahead.find_where(done => @traces.any(trace => is_written(trace, done)))
   usable = ahead.first_items((first_write else ahead.size) + 1)
@@ -107,7 +121,8 @@ fn Model.cycle(edit self, ahead: [Completed]) -> Int {
 
   duplicates = held.size - Set.of(held).size
   traces = @traces.reversed().sorted_by(trace => @set_of(trace))
-  @cycles.push(ModelCycle { outcome, supplied, traces, held: held.size, duplicates })
+  lost: Int? = if wrong == supplied - 1 { @penalty } else { none }
+  @cycles.push(ModelCycle { outcome, supplied, lost, traces, held: held.size, duplicates })
   fetched
 }
 

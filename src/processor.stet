@@ -2,12 +2,13 @@
 // instructions that come from a trace are run as they were stored, without reading memory again.
 import ./backend { Backend }
 import ./cache { Cache, Place, Trace, contains }
-import ./config { Config }
+import ./config { Config, Penalty, Prediction }
 import ./counts { Counts, Cycle, Outcome }
 import ./fill { FillUnit, fits_in_trace }
 import ./isa { Address, Step }
 import ./machine { Effect, Image, Machine, next_address }
 import ./plain { Completion }
+import ./predictor { Predictor }
 import ./rules { Rule }
 
 must only panic explicitly
@@ -16,6 +17,7 @@ pub type Processor {
   pub readonly backend: Backend,
   pub readonly cache: Cache,
   fill: FillUnit,
+  predictor: Predictor,
   config: Config,
   pub readonly counts: Counts = Counts {},
 }
@@ -104,7 +106,12 @@ spec fn has_just_untouched(cache: Cache, before: Processor, completed: [Completi
 }
 
 // With no rule, the cache is off.
-pub fn Processor.new(image: Image, config: Config, rule: Rule?) -> Processor {
+pub fn Processor.new(
+  image: Image,
+  config: Config,
+  rule: Rule?,
+  prediction: Prediction = Prediction {},
+) -> Processor {
   claim result.is_loaded_with(image, config, rule)
   claim result.backend.completed == [] and result.is_settled()
 
@@ -112,6 +119,7 @@ pub fn Processor.new(image: Image, config: Config, rule: Rule?) -> Processor {
     backend: Backend(Machine(image), config.limit),
     cache: Cache(config.sets, config.ways),
     fill: FillUnit(rule, config),
+    predictor: Predictor(prediction),
     config,
   }
 }
@@ -211,7 +219,7 @@ inline fn Processor.supply_from_memory(
   claim @has_supplied(old self, result.supplied, room) and result.outcome is :miss
 
   @fill.start()
-  var supplied: Size = 0, branches = 0
+  var supplied: Size = 0, branches = 0, lost: Penalty? = none
   while supplied < room and branches < @config.branches {
     invariant is_up_to_date(@cache, @fill, @backend) and keeps_to(@config, @cache, @fill)
     invariant @backend.stop is none and @backend.completed.size == @counts.instructions + supplied
@@ -223,21 +231,23 @@ inline fn Processor.supply_from_memory(
     effect = @backend.complete(step, on_complete) else break
     supplied += 1
     branches += Int(step.instruction.is_branch())
+    lost = resolve(edit @predictor, step, @backend.machine.pc)
     if effect is :halted { break }
 
     // A store may overwrite itself, so it's added first.
     @fill.add(step)
     if effect is :stored(address) { invalidate(edit @cache, edit @fill, address) }
-    if @backend.machine.pc != next_address(step.address) { break }
+    if lost is not none or @backend.machine.pc != next_address(step.address) { break }
   }
 
   prove is_up_to_date(@cache, @fill, @backend)
   @counts.add_instructions(supplied)
-  Cycle { outcome: :miss, supplied }
+  Cycle { outcome: :miss, supplied, lost }
 }
 
-// Runs the trace at `first` for as long as it agrees with the real path. Where it doesn't, another
-// trace that does takes over, which has the same result as having predicted that one all along.
+// Runs the trace at `first` for as long as it agrees with the real path, and no guess is wrong.
+// Where it doesn't agree, another trace that does takes over. Every guess so far was right, so
+// that has the same result as having chosen that one from the start.
 inline fn Processor.supply_from_cache(
   edit self,
   first: Place,
@@ -249,7 +259,7 @@ inline fn Processor.supply_from_cache(
   claim @has_supplied(old self, result.supplied, room) and result.outcome is not :miss
 
   var place = first, trace = @cache.trace(first), used: Size = 0
-  var overwritten: Address? = none, has_left_path = false
+  var overwritten: Address? = none, has_left_path = false, lost: Penalty? = none
   while used < trace.size and used < room {
     invariant is_up_to_date(@cache, @fill, @backend) and keeps_to(@config, @cache, @fill)
     invariant @cache.is_filled(place) and trace == @cache.trace(place) and overwritten is none
@@ -270,6 +280,7 @@ inline fn Processor.supply_from_cache(
     }
 
     effect = @backend.complete(trace[used], on_complete) else break
+    lost = resolve(edit @predictor, trace[used], @backend.machine.pc)
     used += 1
     if effect is :stored(address) {
       // The rest of this trace may now be out of date, so a write to cached code ends the cycle.
@@ -280,6 +291,8 @@ inline fn Processor.supply_from_cache(
 
       @fill.invalidate(address)
     }
+
+    if lost is not none { break }
   }
 
   prove are_fresh_except(@fill.steps, @backend, overwritten)
@@ -299,7 +312,15 @@ inline fn Processor.supply_from_cache(
   @cache.mark_used(place)
   if overwritten is some(address) { invalidate(edit @cache, edit @fill, address) }
   @counts.add_instructions(used)
-  Cycle { outcome, supplied: used }
+  Cycle { outcome, supplied: used, lost }
+}
+
+// Tells the predictor that a step has completed and gone on to `next`. Returns the penalty if it
+// guessed wrong.
+inline fn resolve(edit predictor: Predictor, step: Step, next: Address) -> Penalty? {
+  verdict = predictor.judge(step, next)
+  predictor.learn(step, next)
+  if verdict is :wrong { predictor.settings.penalty } else { none }
 }
 
 fn invalidate(edit cache: Cache, edit fill: FillUnit, address: Address) {

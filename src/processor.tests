@@ -1,9 +1,10 @@
 import ./assembler
 import ./fetch_model { ModelCycle }
+import ./guess_model { Choices }
 import ./reference
 
-fn processor_for(source: Str, config: Config, rule: Rule? = none) -> Processor {
-  Processor(assembler.assemble(source).image, config, rule)
+fn processor_for(source: Str, config: Config) -> Processor {
+  Processor(assembler.assemble(source).image, config, none)
 }
 
 // How many instructions each cycle supplied.
@@ -52,15 +53,22 @@ test "an instruction that faults isn't counted" {
   expect ending("") == (:faulted(:illegal_instruction(0)), 0, 0)
 }
 
-// Each cycle's outcome and size, followed by anything that it printed.
-fn story(source: Str, rule: Rule, config: Config = Config {}) -> Text {
-  var processor = processor_for(source, config, rule), cycles = List<Text>()
+// Each cycle's outcome and size, followed by anything that it printed, and the cycles that it lost.
+fn story(
+  source: Str,
+  rule: Rule?,
+  config: Config = Config {},
+  prediction: Prediction = Prediction {},
+) -> Text {
+  var processor = Processor(assembler.assemble(source).image, config, rule, prediction)
+  var cycles = List<Text>()
   while processor.backend.stop is none {
     var printed = ""
     cycle = processor.cycle((_, effect) => {
       if effect is :output(value) { printed.add(" ={value}") }
     })
 
+    if cycle.lost is some(lost) { printed.add(" lost {lost}") }
     cycles.push("{cycle.outcome.name} {cycle.supplied}{printed}")
   }
 
@@ -152,6 +160,38 @@ test "a fault at any place in a trace ends the cycle as the slow model says" {
   expect processor.backend.stop is some(:faulted(_)) and processor.counts.instructions == 53
 }
 
+const by_direction = Prediction { predictor: :static, penalty: 3 }
+
+test "a wrong guess ends a cycle from memory, even where the path is consecutive" {
+  expect story(countdown, none, Config {}, by_direction)
+    == "miss 3, miss 2, miss 2 lost 3, miss 2 =0"
+  expect story("li r15, 8\nret\nhalt", none, Config {}, Prediction { ..by_direction, penalty: 0 })
+    == "miss 2 lost 0, miss 1"
+}
+
+test "the penalty is paid even if the run stops at the wrong guess" {
+  expect story(countdown, none, Config { limit: 7 }, by_direction)
+    == "miss 3, miss 2, miss 2 lost 3"
+  expect story("li r1, 12\njr r1", none, Config {}, by_direction) == "miss 2 lost 3, miss 0"
+}
+
+test "a return that faults isn't guessed" {
+  expect story("li r15, 2\nret", none, Config {}, by_direction) == "miss 1"
+}
+
+test "a wrong guess at the end of a trace is still a hit" {
+  expect story(countdown, :loops, Config {}, by_direction)
+    == "miss 3, miss 2, hit 2 lost 3, miss 2 =0"
+}
+
+// The first trace is built across the wrong guess at `beq`. It's then cut short at each later one,
+// though it agrees with the real path.
+test "a wrong guess neither starts nor ends the building of a trace" {
+  source = "again: beq r0, r0, onward\nhalt\nonward: jmp again"
+  expect story(source, :loops, Config { limit: 8 }, by_direction)
+    == "miss 1 lost 3, miss 1, partial 1 lost 3, miss 1, partial 1 lost 3, hit 1, partial 1 lost 3, hit 1"
+}
+
 // The caches are small, so that traces compete for room.
 data Hardware { set_bits: Small, ways: Small, width: Width, branches: Small }
 type Small = Int where 1 <= it <= 4
@@ -161,8 +201,13 @@ fn Hardware.config(self) -> Config {
   Config { sets: 1 << (@set_bits - 1), ways: @ways, width: @width, branches: @branches, limit: 300 }
 }
 
-fn expect_same_instructions(image: Image, config: Config, rule: Rule?) {
-  var processor = Processor(image, config, rule), completed = List<(Int, Int, Int?)>()
+fn expect_same_instructions(
+  image: Image,
+  config: Config,
+  rule: Rule?,
+  prediction: Prediction = Prediction {},
+) {
+  var processor = Processor(image, config, rule, prediction), completed = List<(Int, Int, Int?)>()
   processor.run((step, effect) => {
     output: Int? = if effect is :output(value) { Int(value) } else { none }
     completed.push((Int(step.address), Int(step.instruction.encode()), output))
@@ -212,13 +257,18 @@ fn checked_traces(cache: Cache, sets: [Int], config: Config) -> List<List<Int>> 
 }
 
 // Returns the processor after its run.
-fn expect_same_cycles(image: Image, config: Config, rule: Rule?) -> Processor {
+fn expect_same_cycles(
+  image: Image,
+  config: Config,
+  rule: Rule?,
+  prediction: Prediction = Prediction {},
+) -> Processor {
   execution = reference.execute(image, config.limit else panic("a random program may not halt"))
   path = execution.completed
 
   // To stay quick, this looks only at the sets that the path selects. `held` covers the others.
   sets = Set.of(path.map(done => done.address / 4 % config.sets)).keys().sorted()
-  var processor = Processor(image, config, rule)
+  var processor = Processor(image, config, rule, prediction)
   var cycles = List<ModelCycle>()
   while processor.backend.stop is none {
     cycle = processor.cycle((_, _) => {})
@@ -226,13 +276,14 @@ fn expect_same_cycles(image: Image, config: Config, rule: Rule?) -> Processor {
     cycles.push(ModelCycle {
       outcome: cycle.outcome.name,
       supplied: cycle.supplied,
+      lost: cycle.lost.map(lost => Int(lost)),
       traces: checked_traces(processor.cache, sets, config),
       held: census.held,
       duplicates: census.duplicates,
     })
   }
 
-  model = fetch_model.simulate_fetch(execution, config, rule)
+  model = fetch_model.simulate_fetch(execution, config, rule, prediction)
   expect cycles == model.cycles
 
   // A fetch whose first instruction faults isn't counted.
@@ -242,6 +293,7 @@ fn expect_same_cycles(image: Image, config: Config, rule: Rule?) -> Processor {
     hits: counted.count(cycle => cycle.outcome == "hit"),
     partial_hits: counted.count(cycle => cycle.outcome == "partial"),
     misses: counted.count(cycle => cycle.outcome == "miss"),
+    lost: counted.sum(cycle => cycle.lost else 0),
     held: counted.sum(cycle => cycle.held),
     duplicates: counted.sum(cycle => cycle.duplicates),
   }
@@ -283,6 +335,39 @@ test "the random programs reach partial hits, evictions, overwritten traces and 
 
   expect partial_hits >= 20 and evicted >= 10 and overwritten >= 20
   expect cached_faults >= 5 and other_faults >= 5
+}
+
+test "every predictor completes the same instructions, in the cycles that the slow model says" (
+  seed: u64,
+  hardware: Hardware,
+  rule: Rule?,
+  choices: Choices,
+) {
+  image = if seed % 4 == 3 {
+    reference.scattered_program(seed)
+  } else {
+    reference.random_program(seed)
+  }
+
+  expect_same_instructions(image, hardware.config(), rule, choices.settings())
+  _ = expect_same_cycles(image, hardware.config(), rule, choices.settings())
+}
+
+test "the random programs guess wrong in hits, partial hits and misses" {
+  set_time_limit(120s)
+  prediction = Prediction { predictor: each(:static, :bimodal, :gshare), counters: 16, history: 3 }
+  var programs = Map<Text, Int>()
+  for seed in 0..36 {
+    (config, rule) = (Config { sets: 2, ways: 3, width: 8, limit: 300 }, Rule.all[seed % 6])
+    image = reference.random_program(u64(seed))
+    _ = expect_same_cycles(image, config, rule, prediction)
+
+    model = fetch_model.simulate_fetch(reference.execute(image, 300), config, rule, prediction)
+    wrong = model.cycles.filter(cycle => cycle.lost is not none)
+    for outcome in Set.of(wrong.map(cycle => cycle.outcome)) { programs.increment(outcome) }
+  }
+
+  expect programs.size == 3 and programs.all((_, count) => count >= 5)
 }
 
 type SetBits = Int where 0 <= it <= 14
