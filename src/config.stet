@@ -35,3 +35,5 @@ pub data Config {
 }
 
 pub Config is cli.Cli
+pub Prediction is cli.Cli { predictor as "--predictor" }
+pub PredictorKind is cli.Cli

@@ -4,7 +4,7 @@ import io
 import system
 import ./assembler { AssemblyError, Program }
 import ./comparison
-import ./config { Config, Positive }
+import ./config { Config, Positive, Prediction }
 import ./isa { address_text }
 import ./machine { Image }
 import ./processor { Processor }
@@ -14,8 +14,9 @@ import ./rules { Rule }
 // Emulates a machine with a trace cache. A PROGRAM is the machine's bytes, or assembly if its name
 // ends in .asm. A SOURCE is assembly, whatever its name.
 type Command =
-  | run(program: cli.File, Config, RunOptions)   // run a program, and compare the rules
-  | log(program: cli.File, Config, LogOptions)   // list the instructions as they complete
+  | run(program: cli.File, Config, RunOptions)  // run a program, and compare the rules
+  // list the instructions as they complete
+  | log(program: cli.File, Config, Prediction, LogOptions)
   | assemble(source: cli.File, AssembleOptions)  // save a program's bytes
 
 data RunOptions {
@@ -80,16 +81,18 @@ fn run(file: cli.File, config: Config, options: RunOptions) {
   fail_if_faulted(results.uncached)
 }
 
-fn log(file: cli.File, config: Config, options: LogOptions) {
-  var processor = Processor(load(file).image, config, options.rule)
+fn log(file: cli.File, config: Config, prediction: Prediction, options: LogOptions) {
+  var processor = Processor(load(file).image, config, options.rule, prediction)
   while processor.backend.stop is none {
+    number = processor.counts.elapsed() + 1
     cycle = processor.cycle((step, effect) => {
       output = if effect is :output(value) { "  ; {value}" } else { "" }
       Console.print("{address_text(step.address)}  {step.instruction}{output}")
     })
 
     if options.cycles and cycle.supplied > 0 {
-      Console.print("------  cycle {processor.counts.cycles()}: {cycle.outcome.name}")
+      penalty = if cycle.lost is some(lost) { ", then {lost} lost" } else { "" }
+      Console.print("------  cycle {number}: {cycle.outcome.name}{penalty}")
     }
   }
 
@@ -119,7 +122,7 @@ fn main() -> u8 {
   {
     match command {
       :run(file, config, options) => run(file, config, options)
-      :log(file, config, options) => log(file, config, options)
+      :log(file, config, prediction, options) => log(file, config, prediction, options)
       :assemble(file, options) => save_bytes(file, options)
     }
   } catch e {

@@ -192,6 +192,119 @@ test "log shows the cycles if it's asked to" with scenarios {
   })
 }
 
+test "log numbers the lost cycles too" with scenarios {
+  with_tool(() => {
+    write_file("p.asm", "li r1, 2\nloop: addi r1, r1, -1\nbne r1, r0, loop\nout r1\nhalt")
+    expected = """
+      0x0000  li r1, 2
+      0x0004  addi r1, r1, -1
+      0x0008  bne r1, r0, 0x0004
+      ------  cycle 1: miss
+      0x0004  addi r1, r1, -1
+      0x0008  bne r1, r0, 0x0004
+      ------  cycle 2: miss, then 3 lost
+      0x000c  out r1  ; 0
+      0x0010  halt
+      ------  cycle 6: miss
+
+      """
+    expect run_command("log p.asm --cycles --predictor static --penalty 3")
+      == CommandResult { stdout: expected }
+  })
+}
+
+test "log shows a trace that's cut short by a wrong guess" with scenarios {
+  with_tool(() => {
+    write_file("p.asm", "li r1, 8\nloop: addi r1, r1, -1\nbne r1, r0, loop\nout r1\nhalt")
+    expected = """
+      0x0000  li r1, 8
+      0x0004  addi r1, r1, -1
+      0x0008  bne r1, r0, 0x0004
+      ------  cycle 1: miss, then 10 lost
+      0x0004  addi r1, r1, -1
+      0x0008  bne r1, r0, 0x0004
+      ------  cycle 12: miss
+      0x0004  addi r1, r1, -1
+      0x0008  bne r1, r0, 0x0004
+      ------  cycle 13: miss
+      0x0004  addi r1, r1, -1
+      0x0008  bne r1, r0, 0x0004
+      ------  cycle 14: miss
+      0x0004  addi r1, r1, -1
+      0x0008  bne r1, r0, 0x0004
+      ------  cycle 15: miss
+      0x0004  addi r1, r1, -1
+      0x0008  bne r1, r0, 0x0004
+      ------  cycle 16: miss
+      0x0004  addi r1, r1, -1
+      0x0008  bne r1, r0, 0x0004
+      0x0004  addi r1, r1, -1
+      0x0008  bne r1, r0, 0x0004
+      ------  cycle 17: partial, then 10 lost
+      0x000c  out r1  ; 0
+      0x0010  halt
+      ------  cycle 28: miss
+
+      """
+    expect run_command("log p.asm -r full --cycles --predictor bimodal")
+      == CommandResult { stdout: expected }
+  })
+}
+
+test "log marks a wrong guess that costs nothing, and doesn't guess a fault" with scenarios {
+  with_tool(() => {
+    write_file("p.asm", "beq r0, r0, next\nnext: li r15, 12\nret\nli r15, 2\nret")
+    expected = """
+      0x0000  beq r0, r0, 0x0004
+      0x0004  li r15, 12
+      0x0008  ret
+      ------  cycle 1: miss, then 0 lost
+      0x000c  li r15, 2
+      ------  cycle 2: miss
+
+      """
+    expect run_command("log p.asm -r full --cycles --predictor static --penalty 0")
+      == CommandResult {
+        ..failure(1, "fault at 0x0010: the address 0x0002 isn't a multiple of 4"),
+        stdout: expected,
+      }
+  })
+}
+
+test "a predictor's option is refused if it's out of range, even if it wouldn't be used"
+    with scenarios {
+  with_tool(() => {
+    command = "log countdown.asm"
+    for (option, most) in [("--penalty", 1000), ("--history", 16), ("--returns", 1000)] {
+      for value in [-1, most + 1] {
+        expect run_command("{command} {option} {value}")
+          == failure(2, "{option}: must be from 0 to {most} (see --help)")
+      }
+    }
+
+    for counters in [0, 12, 131072] {
+      expect run_command("{command} --counters {counters}")
+        == failure(2, "--counters: must be a power of two, up to 65536 (see --help)")
+    }
+
+    expect run_command("{command} --predictor psychic")
+      == failure(2, "--predictor has to be one of perfect, static, bimodal, gshare (see --help)")
+  })
+}
+
+test "a predictor changes nothing that log lists, at either end of its options' ranges"
+    with scenarios {
+  with_tool(() => {
+    expected = run_command("log countdown.asm")
+    for predictor in config.PredictorKind.all {
+      command = "log countdown.asm -r loops --predictor {predictor.name}"
+      expect run_command("{command} --penalty 0 --counters 1 --history 0 --returns 0") == expected
+      expect run_command("{command} --penalty 1000 --counters 65536 --history 16 --returns 1000")
+        == expected
+    }
+  })
+}
+
 // The cycles that supplied something, and so are counted.
 fn counted(model: Model) -> List<ModelCycle> { model.cycles.filter(cycle => cycle.supplied > 0) }
 
