@@ -1,6 +1,6 @@
 // Runs one program with the cache off, and then once under each rule.
 import parallel
-import ./config { Config }
+import ./config { Config, Prediction }
 import ./machine { Image }
 import ./plain
 import ./processor { Processor, ends_the_same }
@@ -9,32 +9,51 @@ import ./rules { Rule }
 pub data Trial { rule: Rule, processor: Processor }
 
 // Every processor has run until it stopped.
-pub data Comparison { config: Config, uncached: Processor, trials: List<Trial> }
+pub data Comparison {
+  config: Config,
+  prediction: Prediction,
+  uncached: Processor,
+  trials: List<Trial>,
+}
 
 // Calls `on_output` with each number that the program prints, in the run without a cache.
-pub fn compare(image: Image, config: Config, rules: [Rule], on_output: fn(i32)) -> Comparison {
-  claim result.config == config and result.uncached.is_loaded_with(image, config, none)
+pub fn compare(
+  image: Image,
+  config: Config,
+  prediction: Prediction,
+  rules: [Rule],
+  on_output: fn(i32),
+) -> Comparison {
+  claim result.config == config and result.prediction == prediction
+  claim result.uncached.is_loaded_with(image, config, none, prediction)
 
   // Each rule is run on the hardware that was asked for, and completes the same instructions.
   claim result.trials.size == rules.size
   claim every at, trial in result.trials {
     trial.rule == rules[at]
-      and trial.processor.is_loaded_with(image, config, trial.rule)
+      and trial.processor.is_loaded_with(image, config, trial.rule, prediction)
       and trial.processor.backend.run() == result.uncached.backend.run()
   }
 
-  var uncached = Processor(image, config, none)
+  var uncached = Processor(image, config, none, prediction)
   uncached.run((_, effect) => {
     if effect is :output(value) { on_output(value) }
   })
 
-  trials = parallel.map(rules, rule => run_trial(image, config, rule, uncached))
-  Comparison { config, uncached, trials }
+  trials = parallel.map(rules, rule => run_trial(image, config, rule, prediction, uncached))
+  Comparison { config, prediction, uncached, trials }
 }
 
-fn run_trial(image: Image, config: Config, rule: Rule, uncached: Processor) -> Trial {
-  proved require uncached.is_loaded_with(image, config, none) and uncached.backend.stop is not none
-  claim result.rule == rule and result.processor.is_loaded_with(image, config, rule)
+fn run_trial(
+  image: Image,
+  config: Config,
+  rule: Rule,
+  prediction: Prediction,
+  uncached: Processor,
+) -> Trial {
+  proved require uncached.is_loaded_with(image, config, none, prediction)
+  proved require uncached.backend.stop is not none
+  claim result.rule == rule and result.processor.is_loaded_with(image, config, rule, prediction)
 
   // The same instructions complete with the cache on or off: in the same order, at the same
   // addresses and with the same effects. The runs stop in the same state, for the same reason.
@@ -43,7 +62,7 @@ fn run_trial(image: Image, config: Config, rule: Rule, uncached: Processor) -> T
   // The cache can't make a program hang.
   claim terminates
 
-  var processor = Processor(image, config, rule)
+  var processor = Processor(image, config, rule, prediction)
   while processor.backend.stop is none {
     invariant processor.is_settled() and processor.has_same_program(uncached)
     decreases (

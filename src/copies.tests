@@ -1,10 +1,16 @@
 import ./assembler
 import ./comparison
-import ./config { Config }
+import ./config { Config, Prediction }
 
 fn table_for(source: Str, top: Positive) -> Text {
   program = assembler.assemble(source)
-  results = comparison.compare(program.image, Config { limit: 200 }, [:full, :loops], _ => {})
+  results = comparison.compare(
+    program.image,
+    Config { limit: 200 },
+    Prediction {},
+    [:full, :loops],
+    _ => {},
+  )
   copies_table(results.trials, program.labels, top)
 }
 

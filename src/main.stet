@@ -14,10 +14,12 @@ import ./rules { Rule }
 // Emulates a machine with a trace cache. A PROGRAM is the machine's bytes, or assembly if its name
 // ends in .asm. A SOURCE is assembly, whatever its name.
 type Command =
-  | run(program: cli.File, Config, RunOptions)  // run a program, and compare the rules
+  // run a program, and compare the rules
+  | run(program: cli.File, Config, Prediction, RunOptions)
   // list the instructions as they complete
   | log(program: cli.File, Config, Prediction, LogOptions)
-  | assemble(source: cli.File, AssembleOptions)  // save a program's bytes
+  // save a program's bytes
+  | assemble(source: cli.File, AssembleOptions)
 
 data RunOptions {
   rules: List<Rule>,   // compare only the rules that are named
@@ -73,10 +75,11 @@ fn load(file: cli.File) -> Program {
   Program { image: Image.of(bytes) else panic("the read was limited to the size of memory") }
 }
 
-fn run(file: cli.File, config: Config, options: RunOptions) {
+fn run(file: cli.File, config: Config, prediction: Prediction, options: RunOptions) {
   program = load(file)
   rules = Rule.all.filter(rule => options.rules.is_empty() or options.rules.has(rule))
-  results = comparison.compare(program.image, config, rules, value => Console.print("{value}"))
+  results =
+    comparison.compare(program.image, config, prediction, rules, value => Console.print("{value}"))
   Console.print(report.report(results, program.labels, options.top).trim_end())
   fail_if_faulted(results.uncached)
 }
@@ -121,7 +124,7 @@ fn main() -> u8 {
   command = cli.read<Command>("tracecache") catch e { return cli.report(e) }
   {
     match command {
-      :run(file, config, options) => run(file, config, options)
+      :run(file, config, prediction, options) => run(file, config, prediction, options)
       :log(file, config, prediction, options) => log(file, config, prediction, options)
       :assemble(file, options) => save_bytes(file, options)
     }

@@ -1,6 +1,7 @@
 // These tests run the real main on a simulated machine.
 import server/scenarios { CommandResult, read_file_bytes, run_command, write_file }
 import ./fetch_model { Model, ModelCycle }
+import ./guess_model { Choices }
 import ./reference
 
 const countdown = """
@@ -274,7 +275,7 @@ test "log marks a wrong guess that costs nothing, and doesn't guess a fault" wit
 test "a predictor's option is refused if it's out of range, even if it wouldn't be used"
     with scenarios {
   with_tool(() => {
-    command = "log countdown.asm"
+    command = each("run", "log") + " countdown.asm"
     for (option, most) in [("--penalty", 1000), ("--history", 16), ("--returns", 1000)] {
       for value in [-1, most + 1] {
         expect run_command("{command} {option} {value}")
@@ -305,8 +306,52 @@ test "a predictor changes nothing that log lists, at either end of its options' 
   })
 }
 
+const odd_or_even = """
+  li r1, 200
+  loop: andi r2, r1, 1
+  beq r2, r0, even
+  addi r3, r3, 1
+  even: addi r1, r1, -1
+  bne r1, r0, loop
+  out r3
+  halt
+  """
+
+test "the perfect predictor loses nothing, and isn't mentioned" with scenarios {
+  with_tool(() => {
+    write_file("p.asm", odd_or_even)
+    expected = """
+      100
+      The program halted after 903 instructions.
+      The cache has 64 sets of 4 traces, each of up to 16 instructions and 3 branches.
+
+      full    ends a trace only when it's full
+      loops   ends a trace at a backward branch or jump
+
+      rule     per cycle   gain    hit  partial  miss  held  duplicates  wasted  built  evicted  overwritten
+      off           3.01  1.00x
+      full *        6.45  2.14x  92.1%     1.4%  6.4%  32.0        26.2   81.7%      5        0            0
+      loops *       4.45  1.48x  97.0%     0.5%  2.5%  13.8         7.9   56.9%      3        0            0
+
+      per cycle: instructions supplied. held, duplicates: instructions in the cache, on average.
+      * No other rule here is as good in both gain and duplicates, and better in one.
+
+      Most copies in the cache at once, for 2 of 5 duplicated instructions:
+
+      address  label   instruction         full  loops
+      0x0004   loop    andi r2, r1, 1         8      3
+      0x0008   loop+4  beq r2, r0, 0x0010     8      3
+
+      """
+    expect run_command("run p.asm -r full -r loops --predictor perfect --penalty 50 --top 2")
+      == CommandResult { stdout: expected }
+  })
+}
+
 // The cycles that supplied something, and so are counted.
 fn counted(model: Model) -> List<ModelCycle> { model.cycles.filter(cycle => cycle.supplied > 0) }
+
+fn elapsed(model: Model) -> F64 { F64(counted(model).sum(cycle => 1 + (cycle.lost else 0))) }
 
 // A rule's row of the report as README.md defines it, from "per cycle" on.
 fn expected_figures(model: Model, uncached: Model) -> List<Text> {
@@ -315,8 +360,8 @@ fn expected_figures(model: Model, uncached: Model) -> List<Text> {
   held = F64(cycles.sum(cycle => cycle.held))
   duplicates = F64(cycles.sum(cycle => cycle.duplicates))
   var figures: List<Text> = [
-    (F64(cycles.sum(cycle => cycle.supplied)) / size).to_fixed(2),
-    (F64(counted(uncached).size) / size).to_fixed(2) + "x",
+    (F64(cycles.sum(cycle => cycle.supplied)) / elapsed(model)).to_fixed(2),
+    (elapsed(uncached) / elapsed(model)).to_fixed(2) + "x",
   ]
   for outcome in ["hit", "partial", "miss"] {
     figures.push(percent(F64(cycles.count(cycle => cycle.outcome == outcome)) / size))
@@ -338,20 +383,25 @@ type Small = Int where 1 <= it <= 4
 type Width = Int where 1 <= it <= 12
 data Sizes { set_bits: Small, ways: Small, width: Width, branches: Small, top: Width }
 
-test "run prints the slow model's figures for the sizes that it's given" (
+test "run prints the slow model's figures for the sizes and predictor that it's given" (
   seed: u64,
   sizes: Sizes,
   rule: Rule,
+  choices: Choices,
 ) with scenarios {
   Sizes { set_bits, ways, width, branches, top } = sizes
   config = Config { sets: 1 << (set_bits - 1), ways, width, branches }
   image = reference.random_program(seed)
   execution = reference.execute(image, 200)
-  uncached = fetch_model.simulate_fetch(execution, config, none)
-  model = fetch_model.simulate_fetch(execution, config, rule)
+  prediction = choices.settings()
+  uncached = fetch_model.simulate_fetch(execution, config, none, prediction)
+  model = fetch_model.simulate_fetch(execution, config, rule, prediction)
   with_tool(() => {
     write_file("random", image)
     options = "--sets {config.sets} --ways {ways} --width {width} --branches {branches}"
+      + " --predictor {prediction.predictor.name} --penalty {prediction.penalty}"
+      + " --counters {prediction.counters} --history {prediction.history}"
+      + " --returns {prediction.returns}"
     printed = run_command("run random {options} --limit 200 --top {top} -r {rule.name}").stdout
     lines = printed.lines()
     off = lines.find_where(line => line.starts_with("off ")) else panic("the report has no table")

@@ -10,6 +10,7 @@ import ./machine { Effect, Image, Machine, next_address }
 import ./plain { Completion }
 import ./predictor { Predictor }
 import ./rules { Rule }
+import ./scoreboard { Scoreboard }
 
 must only panic explicitly
 
@@ -20,6 +21,7 @@ pub type Processor {
   predictor: Predictor,
   config: Config,
   pub readonly counts: Counts = Counts {},
+  pub readonly scoreboard: Scoreboard = Scoreboard(),
 }
   // No instruction in the cache, or in the trace that's being built, has been written since it ran.
   claim is_up_to_date(@cache, @fill, @backend)
@@ -46,8 +48,17 @@ pub spec fn Processor.has_same_program(self, other: Processor) -> Bool {
   @backend.start == other.backend.start and @backend.limit == other.backend.limit
 }
 
-pub spec fn Processor.is_loaded_with(self, image: Image, config: Config, rule: Rule?) -> Bool {
-  @backend.start == Machine(image) and @config == config and @fill.rule == rule
+pub spec fn Processor.is_loaded_with(
+  self,
+  image: Image,
+  config: Config,
+  rule: Rule?,
+  prediction: Prediction,
+) -> Bool {
+  @backend.start == Machine(image)
+    and @config == config
+    and @fill.rule == rule
+    and @predictor.settings == prediction
 }
 
 // Two runs of one program complete the same instructions and stop in the same way, whatever their
@@ -112,7 +123,7 @@ pub fn Processor.new(
   rule: Rule?,
   prediction: Prediction = Prediction {},
 ) -> Processor {
-  claim result.is_loaded_with(image, config, rule)
+  claim result.is_loaded_with(image, config, rule, prediction)
   claim result.backend.completed == [] and result.is_settled()
 
   Processor {
@@ -231,7 +242,7 @@ inline fn Processor.supply_from_memory(
     effect = @backend.complete(step, on_complete) else break
     supplied += 1
     branches += Int(step.instruction.is_branch())
-    lost = resolve(edit @predictor, step, @backend.machine.pc)
+    lost = resolve(edit @predictor, edit @scoreboard, step, @backend.machine.pc)
     if effect is :halted { break }
 
     // A store may overwrite itself, so it's added first.
@@ -280,7 +291,7 @@ inline fn Processor.supply_from_cache(
     }
 
     effect = @backend.complete(trace[used], on_complete) else break
-    lost = resolve(edit @predictor, trace[used], @backend.machine.pc)
+    lost = resolve(edit @predictor, edit @scoreboard, trace[used], @backend.machine.pc)
     used += 1
     if effect is :stored(address) {
       // The rest of this trace may now be out of date, so a write to cached code ends the cycle.
@@ -317,9 +328,15 @@ inline fn Processor.supply_from_cache(
 
 // Tells the predictor that a step has completed and gone on to `next`. Returns the penalty if it
 // guessed wrong.
-inline fn resolve(edit predictor: Predictor, step: Step, next: Address) -> Penalty? {
+inline fn resolve(
+  edit predictor: Predictor,
+  edit scoreboard: Scoreboard,
+  step: Step,
+  next: Address,
+) -> Penalty? {
   verdict = predictor.judge(step, next)
   predictor.learn(step, next)
+  scoreboard.record(verdict)
   if verdict is :wrong { predictor.settings.penalty } else { none }
 }
 

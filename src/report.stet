@@ -26,12 +26,25 @@ fn heading(comparison: Comparison) -> Text {
   width = config.width.with_noun("instruction", "instructions")
   branches = config.branches.with_noun("branch", "branches")
   var text = "The program {ending} after {completed}.\n"
-  text.add("The cache has {sets} of {ways}, each of up to {width} and {branches}.\n\n")
+  text.add("The cache has {sets} of {ways}, each of up to {width} and {branches}.\n")
+  text.add("{prediction_line(comparison)}\n")
   for trial in comparison.trials {
     text.add("{trial.rule.name.pad_end(7)} ends a trace {trial.rule.summary}\n")
   }
 
   text
+}
+
+// The same guesses are wrong under every rule, so one line covers them all.
+fn prediction_line(comparison: Comparison) -> Text {
+  predictor = comparison.prediction.predictor
+  if predictor is :perfect { return "" }
+
+  Processor { scoreboard, counts, .. } = comparison.uncached
+  wrong = scoreboard.wrong.with_commas()
+  guesses = scoreboard.guesses.with_noun("guess", "guesses")
+  lost = counts.lost.with_noun("cycle", "cycles")
+  "The {predictor.name} predictor got {wrong} of {guesses} wrong, which lost {lost}.\n"
 }
 
 const speed_columns: List<Text> = [
@@ -78,18 +91,18 @@ fn speed_row(trial: Trial, comparison: Comparison) -> List<Text> {
 
 // Whether `first` is no worse in cycles or in average duplicates, and better in one of them.
 fn beats(first: Counts, second: Counts) -> Bool {
-  (first_cycles, second_cycles) = (first.cycles(), second.cycles())
-  first_waste = i128(first.duplicates) * second_cycles
-  second_waste = i128(second.duplicates) * first_cycles
+  (first_cycles, second_cycles) = (first.elapsed(), second.elapsed())
+  first_waste = i128(first.duplicates) * second.cycles()
+  second_waste = i128(second.duplicates) * first.cycles()
   first_cycles <= second_cycles
     and first_waste <= second_waste
     and (first_cycles < second_cycles or first_waste < second_waste)
 }
 
-fn per_cycle(counts: Counts) -> Text { ratio(counts.instructions, counts.cycles()).to_fixed(2) }
+fn per_cycle(counts: Counts) -> Text { ratio(counts.instructions, counts.elapsed()).to_fixed(2) }
 
 fn gain(counts: Counts, uncached: Counts) -> Text {
-  "{ratio(uncached.cycles(), counts.cycles()).to_fixed(2)}x"
+  "{ratio(uncached.elapsed(), counts.elapsed()).to_fixed(2)}x"
 }
 
 fn percent(part: Int, whole: Int) -> Text { "{(100.0 * ratio(part, whole)).to_fixed(1)}%" }
