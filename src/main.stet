@@ -23,7 +23,7 @@ type Command =
 
 data RunOptions {
   rules: List<Rule>,   // compare only the rules that are named
-  top: Positive = 12,  // how many duplicated instructions to list
+  top: Positive = 12,  // how many duplicated or mispredicted instructions to list
 }
 
 data LogOptions {

@@ -288,6 +288,8 @@ test "a predictor's option is refused if it's out of range, even if it wouldn't 
         == failure(2, "--counters: must be a power of two, up to 65536 (see --help)")
     }
 
+    expect run_command("{command} --predictor gshare --counters 12")
+      == failure(2, "--counters: must be a power of two, up to 65536 (see --help)")
     expect run_command("{command} --predictor psychic")
       == failure(2, "--predictor has to be one of perfect, static, bimodal, gshare (see --help)")
   })
@@ -348,6 +350,166 @@ test "the perfect predictor loses nothing, and isn't mentioned" with scenarios {
   })
 }
 
+test "run charges for wrong guesses, and lists where they were" with scenarios {
+  with_tool(() => {
+    write_file("p.asm", odd_or_even)
+    expected = """
+      100
+      The program halted after 903 instructions.
+      The cache has 64 sets of 4 traces, each of up to 16 instructions and 3 branches.
+      The gshare predictor got 7 of 400 guesses wrong, which lost 70 cycles.
+
+      full    ends a trace only when it's full
+      loops   ends a trace at a backward branch or jump
+
+      rule     per cycle   gain    hit  partial  miss  held  duplicates  wasted  built  evicted  overwritten
+      off           2.43  1.00x
+      full *        4.30  1.77x  92.1%     1.4%  6.4%  32.0        26.2   81.7%      5        0            0
+      loops *       3.30  1.35x  96.6%     1.0%  2.5%  15.8         9.8   62.1%      4        0            0
+
+      per cycle: instructions supplied. held, duplicates: instructions in the cache, on average.
+      * No other rule here is as good in both gain and duplicates, and better in one.
+
+      Most copies in the cache at once, for 2 of 5 duplicated instructions:
+
+      address  label   instruction         full  loops
+      0x0004   loop    andi r2, r1, 1         8      3
+      0x0008   loop+4  beq r2, r0, 0x0010     8      3
+
+      Most wrong guesses, for 2 of 2 mispredicted instructions:
+
+      address  label   instruction         guesses  wrong
+      0x0008   loop+4  beq r2, r0, 0x0010      200      2
+      0x0014   even+4  bne r1, r0, 0x0004      200      5
+
+      """
+    expect run_command(
+      "run p.asm -r full -r loops --predictor gshare --history 4 --counters 16 --top 2"
+    ) == CommandResult { stdout: expected }
+  })
+}
+
+test "run lists the instructions with the most wrong guesses, of any kind" with scenarios {
+  with_tool(() => {
+    source = """
+      li r1, 5
+      call down
+      li r3, 3
+      li r4, back
+      hop: jr r4
+      back: addi r3, r3, -1
+      bne r3, r0, hop
+      halt
+      down: beq r1, r0, leave
+      addi r14, r14, -4
+      sw r15, 0(r14)
+      addi r1, r1, -1
+      call down
+      lw r15, 0(r14)
+      addi r14, r14, 4
+      leave: ret
+      """
+    write_file("p.asm", source)
+    expected = """
+      The program halted after 56 instructions.
+      The cache has 64 sets of 4 traces, each of up to 16 instructions and 3 branches.
+      The bimodal predictor got 8 of 18 guesses wrong, which lost 40 cycles.
+
+      calls   ends a trace at a call, a return or a computed jump
+
+      rule     per cycle   gain    hit  partial   miss  held  duplicates  wasted  built  evicted  overwritten
+      off           0.97  1.00x
+      calls *       0.97  1.00x  44.4%     5.6%  50.0%  10.4         0.8    8.0%      7        0            0
+
+      per cycle: instructions supplied. held, duplicates: instructions in the cache, on average.
+      * No other rule here is as good in both gain and duplicates, and better in one.
+
+      Most copies in the cache at once, for 2 of 2 duplicated instructions:
+
+      address  label  instruction  calls
+      0x0010   hop    jr r4            3
+      0x003c   leave  ret              2
+
+      Most wrong guesses, for 2 of 4 mispredicted instructions:
+
+      address  label   instruction         guesses  wrong
+      0x0018   back+4  bne r3, r0, 0x0010        3      2
+      0x003c   leave   ret                       6      4
+
+      """
+    expect run_command("run p.asm -r calls --predictor bimodal --returns 2 --penalty 5 --top 2")
+      == CommandResult { stdout: expected }
+  })
+}
+
+test "rewritten code is listed as it was at its last wrong guess" with scenarios {
+  with_tool(() => {
+    source = """
+      li r1, 6
+      lw r2, other(r0)
+      loop: addi r1, r1, -1
+      test: bne r1, r0, loop
+      sw r2, test(r0)
+      li r1, 5
+      jmp loop
+      other: blt r0, r1, loop
+      """
+    write_file("p.asm", source)
+    expected = """
+      The program was stopped after 27 instructions.
+      The cache has 64 sets of 4 traces, each of up to 16 instructions and 3 branches.
+      The bimodal predictor got 3 of 11 guesses wrong, which lost 30 cycles.
+
+      loops   ends a trace at a backward branch or jump
+
+      rule     per cycle   gain    hit  partial   miss  held  duplicates  wasted  built  evicted  overwritten
+      off           0.64  1.00x
+      loops *       0.64  1.00x  66.7%     0.0%  33.3%   5.2         0.8   16.1%      4        0            2
+
+      per cycle: instructions supplied. held, duplicates: instructions in the cache, on average.
+      * No other rule here is as good in both gain and duplicates, and better in one.
+
+      Most copies in the cache at once, for 2 of 2 duplicated instructions:
+
+      address  label  instruction         loops
+      0x0008   loop   addi r1, r1, -1         2
+      0x000c   test   bne r1, r0, 0x0008      2
+
+      Most wrong guesses, for 1 of 1 mispredicted instruction:
+
+      address  label  instruction         guesses  wrong
+      0x000c   test   blt r0, r1, 0x0008       11      3
+
+      """
+    expect run_command("run p.asm -r loops --predictor bimodal --limit 27")
+      == CommandResult { stdout: expected }
+  })
+}
+
+test "a later right guess doesn't change the instruction that's listed" with scenarios {
+  with_tool(() => {
+    source = """
+      test:  bne r0, r0, test
+             lw  r1, other(r0)
+             sw  r1, test(r0)
+             jmp test
+      other: beq r0, r0, 4
+      """
+    write_file("p.asm", source)
+    expected = """
+
+      No instruction was in the cache more than once.
+
+      Most wrong guesses, for 1 of 1 mispredicted instruction:
+
+      address  label  instruction         guesses  wrong
+      0x0000   test   bne r0, r0, 0x0000        2      1
+
+      """
+    expect run_command("run p.asm --predictor static --limit 5").stdout.ends_with(expected)
+  })
+}
+
 // The cycles that supplied something, and so are counted.
 fn counted(model: Model) -> List<ModelCycle> { model.cycles.filter(cycle => cycle.supplied > 0) }
 
@@ -379,6 +541,38 @@ fn last_words(line: Str, count: Size) -> List<Text> {
   line.words().list().last_items(count).map(word => "{word}")
 }
 
+// `wrong_table` is the end of the report, if it lists wrong guesses, and `speeds` is the rest.
+fn expect_guesses(
+  speeds: Str,
+  wrong_table: Str?,
+  path: [reference.Completed],
+  prediction: config.Prediction,
+  top: Size,
+) {
+  var guesses = Map<Int, Int>(), wrong = Map<Int, Int>(), last_wrong = Map<Int, Int>()
+  for at, is_wrong in guess_model.wrong_guesses(path, prediction) {
+    if is_wrong is not none { guesses.increment(path[at].address) }
+    if is_wrong == true {
+      wrong.increment(path[at].address)
+      last_wrong[path[at].address] = path[at].word
+    }
+  }
+
+  total = wrong.values().sum()
+  line = " predictor got {total} of {guesses.values().sum().with_noun("guess", "guesses")} wrong, "
+    + "which lost {(total * prediction.penalty).with_noun("cycle", "cycles")}.\n"
+  expect speeds.contains(line) == (prediction.predictor is not :perfect)
+  expect (wrong_table is none) == (total == 0)
+
+  table_lines = (wrong_table else return).lines()
+  worst = wrong.keys().sorted_by(address => (-wrong[address], address)).first_items(top).sorted()
+  expect table_lines[0].starts_with(", for {worst.size} of {wrong.size} mispredicted instruction")
+  expect table_lines[3..].map(row => row.words().list().join(" ")) == worst.map(address => {
+    instruction = isa.decode(u32(last_wrong[address])) else panic("it completed")
+    "0x{address.hex(4)} {instruction} {guesses[address]} {wrong[address]}"
+  })
+}
+
 type Small = Int where 1 <= it <= 4
 type Width = Int where 1 <= it <= 12
 data Sizes { set_bits: Small, ways: Small, width: Width, branches: Small, top: Width }
@@ -403,7 +597,10 @@ test "run prints the slow model's figures for the sizes and predictor that it's 
       + " --counters {prediction.counters} --history {prediction.history}"
       + " --returns {prediction.returns}"
     printed = run_command("run random {options} --limit 200 --top {top} -r {rule.name}").stdout
-    lines = printed.lines()
+    (speeds, wrong_table) = printed.cut_text("\nMost wrong guesses")
+    expect_guesses(speeds, wrong_table, execution.completed, prediction, top)
+
+    lines = speeds.lines()
     off = lines.find_where(line => line.starts_with("off ")) else panic("the report has no table")
     expect last_words(lines[off], 2) == expected_figures(uncached, uncached)[..2]
     expect last_words(lines[off + 1], 11) == expected_figures(model, uncached)

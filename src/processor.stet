@@ -336,7 +336,7 @@ inline fn resolve(
 ) -> Penalty? {
   verdict = predictor.judge(step, next)
   predictor.learn(step, next)
-  scoreboard.record(verdict)
+  scoreboard.record(step, verdict)
   if verdict is :wrong { predictor.settings.penalty } else { none }
 }
 

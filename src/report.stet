@@ -4,12 +4,16 @@ import ./comparison { Comparison, Trial }
 import ./config { Positive }
 import ./copies { copies_table }
 import ./counts { Counts }
+import ./isa { memory_bytes }
+import ./listing { Listing, Row }
 import ./processor { Processor }
+import ./scoreboard { Score, Scoreboard }
 
 pub fn report(comparison: Comparison, labels: Map<Text, Int>, top: Positive) -> Text {
   if comparison.uncached.counts.instructions == 0 { return "No instruction completed.\n" }
   "{heading(comparison)}\n{speed_table(comparison)}\n"
     + copies_table(comparison.trials, labels, top)
+    + wrong_guesses_table(comparison.uncached.scoreboard, labels, top)
 }
 
 fn heading(comparison: Comparison) -> Text {
@@ -97,6 +101,22 @@ fn beats(first: Counts, second: Counts) -> Bool {
   first_cycles <= second_cycles
     and first_waste <= second_waste
     and (first_cycles < second_cycles or first_waste < second_waste)
+}
+
+fn wrong_guesses_table(scoreboard: Scoreboard, labels: Map<Text, Int>, top: Positive) -> Text {
+  if scoreboard.wrong == 0 { return "" }
+
+  var rows = List<Row>()
+  for at in 0..memory_bytes by 4 {
+    address = u16(at)
+    Score { guesses, wrong, last_wrong } = scoreboard.score_of(address)
+    instruction = last_wrong else continue
+    rows.push(Row { address, instruction, figures: [guesses, wrong], score: wrong })
+  }
+
+  columns: List<Text> = ["guesses", "wrong"]
+  listing = Listing { title: "Most wrong guesses", adjective: "mispredicted", columns, rows }
+  "\n{listing.format(labels, top)}"
 }
 
 fn per_cycle(counts: Counts) -> Text { ratio(counts.instructions, counts.elapsed()).to_fixed(2) }
