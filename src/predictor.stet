@@ -24,9 +24,11 @@ pub fn Predictor.new(settings: Prediction) -> Predictor {
   Predictor { settings, counters: List.filled(settings.counters, 1) }
 }
 
+pub fn Predictor.is_guessing(self) -> Bool { @settings.predictor is not :perfect }
+
 // Compares the guess for a step with `next`, which is where it really went.
 pub fn Predictor.judge(self, step: Step, next: Address) -> Verdict {
-  if @settings.predictor is :perfect { return :no_guess }
+  if not @is_guessing() { return :no_guess }
 
   guess: u16? = match step.instruction.op {
     :return_to_caller => @returns.last()

@@ -170,10 +170,11 @@ pub inline fn Processor.cycle(edit self, on_complete: fn(Step, Effect)) -> Cycle
     }
   }
 
-  cycle = if @cache.find(@backend.machine.pc) is some(place) {
-    @supply_from_cache(place, @room(), on_complete)
+  // Passing a constant gives the perfect predictor its own copy of the loops, with no test in them.
+  cycle = if @predictor.is_guessing() {
+    @supply(true, on_complete)
   } else {
-    @supply_from_memory(@room(), on_complete)
+    @supply(false, on_complete)
   }
 
   @store_finished_trace()
@@ -220,10 +221,19 @@ spec fn Processor.has_supplied(self, before: Processor, supplied: Int, room: Int
     and @cache.evicted == before.cache.evicted
 }
 
+inline fn Processor.supply(edit self, is_guessing: Bool, on_complete: fn(Step, Effect)) -> Cycle {
+  if @cache.find(@backend.machine.pc) is some(place) {
+    @supply_from_cache(place, @room(), is_guessing, on_complete)
+  } else {
+    @supply_from_memory(@room(), is_guessing, on_complete)
+  }
+}
+
 // Memory supplies consecutive instructions, so it can't go past a jump or a taken branch.
 inline fn Processor.supply_from_memory(
   edit self,
   room: Int,
+  is_guessing: Bool,
   on_complete: fn(Step, Effect),
 ) -> Cycle {
   proved require @backend.stop is none and room > 0 and @has_room_for(room)
@@ -242,13 +252,17 @@ inline fn Processor.supply_from_memory(
     effect = @backend.complete(step, on_complete) else break
     supplied += 1
     branches += Int(step.instruction.is_branch())
-    lost = resolve(edit @predictor, edit @scoreboard, step, @backend.machine.pc)
     if effect is :halted { break }
 
     // A store may overwrite itself, so it's added first.
     @fill.add(step)
     if effect is :stored(address) { invalidate(edit @cache, edit @fill, address) }
-    if lost is not none or @backend.machine.pc != next_address(step.address) { break }
+    if is_guessing and mispredicts(edit @predictor, edit @scoreboard, step, @backend.machine.pc) {
+      lost = @predictor.settings.penalty
+      break
+    }
+
+    if @backend.machine.pc != next_address(step.address) { break }
   }
 
   prove is_up_to_date(@cache, @fill, @backend)
@@ -263,6 +277,7 @@ inline fn Processor.supply_from_cache(
   edit self,
   first: Place,
   room: Int,
+  is_guessing: Bool,
   on_complete: fn(Step, Effect),
 ) -> Cycle {
   proved require @cache.is_filled(first) and @cache.trace(first)[0].address == @backend.machine.pc
@@ -290,9 +305,14 @@ inline fn Processor.supply_from_cache(
       trace = @cache.trace(place)
     }
 
-    effect = @backend.complete(trace[used], on_complete) else break
-    lost = resolve(edit @predictor, edit @scoreboard, trace[used], @backend.machine.pc)
+    step = trace[used]
+    effect = @backend.complete(step, on_complete) else break
     used += 1
+    if is_guessing and mispredicts(edit @predictor, edit @scoreboard, step, @backend.machine.pc) {
+      lost = @predictor.settings.penalty
+      break
+    }
+
     if effect is :stored(address) {
       // The rest of this trace may now be out of date, so a write to cached code ends the cycle.
       if @cache.holds(address) {
@@ -302,8 +322,6 @@ inline fn Processor.supply_from_cache(
 
       @fill.invalidate(address)
     }
-
-    if lost is not none { break }
   }
 
   prove are_fresh_except(@fill.steps, @backend, overwritten)
@@ -328,16 +346,16 @@ inline fn Processor.supply_from_cache(
 
 // Tells the predictor that a step has completed and gone on to `next`. Returns the penalty if it
 // guessed wrong.
-inline fn resolve(
+inline fn mispredicts(
   edit predictor: Predictor,
   edit scoreboard: Scoreboard,
   step: Step,
   next: Address,
-) -> Penalty? {
+) -> Bool {
   verdict = predictor.judge(step, next)
   predictor.learn(step, next)
   scoreboard.record(step, verdict)
-  if verdict is :wrong { predictor.settings.penalty } else { none }
+  verdict is :wrong
 }
 
 fn invalidate(edit cache: Cache, edit fill: FillUnit, address: Address) {
