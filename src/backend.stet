@@ -93,7 +93,7 @@ inline fn Backend.execute(edit self, step: Step) -> Effect? {
       and (effect is :halted) == (step.instruction.op is :halt)
       and (effect is :halted) == (@stop is not none)
   } else {
-    @completed == old @completed and @stop is not none
+    @completed == old @completed and @stop is not none and @machine.pc == old @machine.pc
   }
 
   // Only a write to its word makes a step stale.

@@ -3,7 +3,7 @@ import parallel
 import ./config { Config, Prediction }
 import ./machine { Image }
 import ./plain
-import ./processor { Processor, ends_the_same }
+import ./processor { Processor, ends_the_same, guesses_the_same }
 import ./rules { Rule }
 
 pub data Trial { rule: Rule, processor: Processor }
@@ -27,12 +27,14 @@ pub fn compare(
   claim result.config == config and result.prediction == prediction
   claim result.uncached.is_loaded_with(image, config, none, prediction)
 
-  // Each rule is run on the hardware that was asked for, and completes the same instructions.
+  // Each rule is run on the hardware that was asked for, completes the same instructions, and gets
+  // the same guesses wrong.
   claim result.trials.size == rules.size
   claim every at, trial in result.trials {
     trial.rule == rules[at]
       and trial.processor.is_loaded_with(image, config, trial.rule, prediction)
       and trial.processor.backend.run() == result.uncached.backend.run()
+      and trial.processor.has_same_guesses(result.uncached)
   }
 
   var uncached = Processor(image, config, none, prediction)
@@ -59,6 +61,8 @@ fn run_trial(
   // addresses and with the same effects. The runs stop in the same state, for the same reason.
   claim result.processor.backend.run() == uncached.backend.run()
 
+  claim result.processor.has_same_guesses(uncached)
+
   // The cache can't make a program hang.
   claim terminates
 
@@ -80,6 +84,7 @@ fn run_trial(
   }
 
   proof ends_the_same(processor, uncached)
+  proof guesses_the_same(processor, uncached)
   if not ends_alike(processor, uncached) { panic("the cache changed what the program did") }
   Trial { rule, processor }
 }

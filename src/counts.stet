@@ -40,8 +40,13 @@ pub fn Counts.add_instructions(edit self, completed: Size) {
   @instructions += completed
 }
 
+pub fn Counts.add_lost(edit self, lost: Penalty?) {
+  claim @lost == old @lost + (lost else 0)
+
+  @lost += lost else 0
+}
+
 pub fn Counts.add_cycle(edit self, cycle: Cycle, census: Census) {
-  @lost += cycle.lost else 0
   @held += census.held
   @duplicates += census.duplicates
   match cycle.outcome {

@@ -19,6 +19,7 @@ pub type Predictor {
   returns: Deque<Address> = Deque(),  // The newest is at the back.
   targets: Targets = List.filled(memory_words, none),  // Where the last `jr` at each word went.
 } where counters.size == settings.counters and returns.size <= settings.returns
+  claim every method { @settings == old @settings }
 
 pub fn Predictor.new(settings: Prediction) -> Predictor {
   Predictor { settings, counters: List.filled(settings.counters, 1) }
@@ -28,6 +29,18 @@ pub fn Predictor.is_guessing(self) -> Bool { @settings.predictor is not :perfect
 
 // Compares the guess for a step with `next`, which is where it really went.
 pub fn Predictor.judge(self, step: Step, next: Address) -> Verdict {
+  // Every conditional branch, `ret` and `jr` is guessed, and nothing else is.
+  claim (result is not :no_guess)
+    == (@is_guessing()
+      and (step.instruction.is_branch()
+        or step.instruction.op is :return_to_caller | :jump_to_register))
+
+  // A branch to the next word never loses a cycle.
+  claim if step.instruction.is_branch()
+      and step.instruction.operand == next == next_address(step.address) {
+    result is not :wrong
+  }
+
   if not @is_guessing() { return :no_guess }
 
   guess: u16? = match step.instruction.op {
@@ -41,6 +54,12 @@ pub fn Predictor.judge(self, step: Step, next: Address) -> Verdict {
   if guess == next { :right } else { :wrong }
 }
 
+// The guess doesn't look at the truth: whichever way the step goes, only one address is right.
+pub proof fn guesses_blindly(predictor: Predictor, step: Step, next: Address, other: Address) {
+  require predictor.judge(step, next) is :right and other != next
+  claim predictor.judge(step, other) is :wrong
+}
+
 fn Predictor.expects_taken(self, branch: Step) -> Bool {
   if @settings.predictor is :static { return branch.instruction.operand <= branch.address }
   @counters[@counter_for(branch.address)] >= 2
@@ -50,6 +69,13 @@ fn Predictor.counter_for(self, address: Address) -> Size {
   history_bits = if @settings.predictor is :gshare { @settings.history } else { 0 }
   history = Int(@outcomes) & ((1 << history_bits) - 1)
   (Int(address / 4) ^ history) & (@counters.size - 1)
+}
+
+// This is only for claims, which can't call a method that edits.
+pub fn Predictor.after(self, step: Step, next: Address) -> Predictor {
+  var predictor = self
+  predictor.learn(step, next)
+  predictor
 }
 
 pub fn Predictor.learn(edit self, step: Step, next: Address) {

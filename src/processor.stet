@@ -5,6 +5,7 @@ import ./cache { Cache, Place, Trace, contains }
 import ./config { Config, Penalty, Prediction }
 import ./counts { Counts, Cycle, Outcome }
 import ./fill { FillUnit, fits_in_trace }
+import ./guesses { guesses_on, last_verdict, trained_on }
 import ./isa { Address, Step }
 import ./machine { Effect, Image, Machine, next_address }
 import ./plain { Completion }
@@ -35,6 +36,35 @@ pub type Processor {
   claim @counts.instructions == @backend.completed.size
   claim @backend.limit == @config.limit and @has_room_for(0)
 
+  // The guesses depend only on the instructions that completed, and not on how they were fetched.
+  claim has_followed(@predictor, @scoreboard, @backend.completed, @backend.machine.pc)
+  claim every method { @predictor.settings == old @predictor.settings }
+
+  // Each wrong guess costs the penalty once, and nothing else loses a cycle.
+  claim @counts.lost == @predictor.settings.penalty * @scoreboard.wrong
+
+spec fn has_followed(
+  predictor: Predictor,
+  scoreboard: Scoreboard,
+  path: [Completion],
+  next: Address,
+) -> Bool {
+  scoreboard.recorded == guesses_on(predictor.settings, path, next)
+    and (not predictor.is_guessing()
+      or identical(predictor, trained_on(predictor.settings, path, next)))
+}
+
+spec fn is_last_wrong(settings: Prediction, backend: Backend) -> Bool {
+  last_verdict(settings, backend.completed, backend.machine.pc) is :wrong
+}
+
+// Whether the cycle lost the penalty just if its last guess was wrong, and had no other wrong one.
+spec fn Processor.has_charged(self, before: Processor, cycle: Cycle) -> Bool {
+  is_wrong = cycle.supplied > 0 and is_last_wrong(@predictor.settings, @backend)
+  cycle.lost == (if is_wrong { @predictor.settings.penalty } else { none })
+    and @scoreboard.wrong == before.scoreboard.wrong + Int(is_wrong)
+}
+
 spec fn Processor.has_room_for(self, more: Int) -> Bool {
   if @config.limit is some(limit) { @counts.instructions + more <= limit }
 }
@@ -62,7 +92,7 @@ pub spec fn Processor.is_loaded_with(
 }
 
 // Two runs of one program complete the same instructions and stop in the same way, whatever their
-// rules and the sizes of their caches.
+// rules, their predictors and the sizes of their caches.
 pub proof fn ends_the_same(first: Processor, second: Processor) {
   require first.has_same_program(second)
   require first.backend.stop is not none and second.backend.stop is not none
@@ -74,6 +104,19 @@ pub proof fn ends_the_same(first: Processor, second: Processor) {
     first.backend.start,
     first.backend.limit,
   )
+}
+
+pub spec fn Processor.has_same_guesses(self, other: Processor) -> Bool {
+  @scoreboard.recorded == other.scoreboard.recorded and @counts.lost == other.counts.lost
+}
+
+// With one predictor, they also make the same guesses, get the same ones wrong and lose as much.
+pub proof fn guesses_the_same(first: Processor, second: Processor) {
+  require first.has_same_program(second) and first.predictor.settings == second.predictor.settings
+  require first.backend.stop is not none and second.backend.stop is not none
+  claim first.has_same_guesses(second)
+
+  ends_the_same(first, second)
 }
 
 spec fn keeps_to(config: Config, cache: Cache, fill: FillUnit) -> Bool {
@@ -157,6 +200,9 @@ pub inline fn Processor.cycle(edit self, on_complete: fn(Step, Effect)) -> Cycle
     @counts.has_added(old @counts, result, @cache.census)
   }
 
+  // A wrong guess ends its cycle.
+  claim @has_charged(old self, result)
+
   // It's a miss exactly when no trace starts at the program counter.
   claim (result.outcome is :miss) == (old @cache).has_none_from(old @backend.machine.pc)
 
@@ -211,17 +257,24 @@ fn Processor.room(self) -> Int {
 }
 
 // What's true after a cycle's instructions have completed, wherever they came from.
-spec fn Processor.has_supplied(self, before: Processor, supplied: Int, room: Int) -> Bool {
+spec fn Processor.has_supplied(self, before: Processor, cycle: Cycle, room: Int) -> Bool {
+  supplied = cycle.supplied
   @has_same_program(before)
     and supplied <= room
     and (supplied > 0 or @backend.stop is not none)
     and @counts.instructions == before.counts.instructions + supplied
+    and @counts.lost == before.counts.lost + (cycle.lost else 0)
+    and @has_charged(before, cycle)
     and has_just_untouched(@cache, before, @backend.completed)
     and @cache.built == before.cache.built
     and @cache.evicted == before.cache.evicted
 }
 
 inline fn Processor.supply(edit self, is_guessing: Bool, on_complete: fn(Step, Effect)) -> Cycle {
+  proved require @backend.can_continue() and is_guessing == @predictor.is_guessing()
+  claim @has_supplied(old self, result, (old self).room())
+  claim (result.outcome is :miss) == (old @cache).has_none_from(old @backend.machine.pc)
+
   if @cache.find(@backend.machine.pc) is some(place) {
     @supply_from_cache(place, @room(), is_guessing, on_complete)
   } else {
@@ -237,7 +290,8 @@ inline fn Processor.supply_from_memory(
   on_complete: fn(Step, Effect),
 ) -> Cycle {
   proved require @backend.stop is none and room > 0 and @has_room_for(room)
-  claim @has_supplied(old self, result.supplied, room) and result.outcome is :miss
+  proved require is_guessing == @predictor.is_guessing()
+  claim @has_supplied(old self, result, room) and result.outcome is :miss
 
   @fill.start()
   var supplied: Size = 0, branches = 0, lost: Penalty? = none
@@ -247,26 +301,30 @@ inline fn Processor.supply_from_memory(
     invariant @backend.start == old @backend.start and @backend.limit == old @backend.limit
     invariant @backend.reported == @backend.completed
     invariant has_just_untouched(@cache, old self, @backend.completed)
+    invariant has_followed(@predictor, @scoreboard, @backend.completed, @backend.machine.pc)
+    invariant @predictor.settings == old @predictor.settings
+    invariant lost is none and @scoreboard.wrong == old @scoreboard.wrong
+    invariant supplied == 0 or not is_last_wrong(@predictor.settings, @backend)
 
     step = @backend.fetch() else break
     effect = @backend.complete(step, on_complete) else break
     supplied += 1
     branches += Int(step.instruction.is_branch())
+    if is_guessing and mispredicts(edit @predictor, edit @scoreboard, step, @backend) {
+      lost = @predictor.settings.penalty
+    }
+
     if effect is :halted { break }
 
     // A store may overwrite itself, so it's added first.
     @fill.add(step)
     if effect is :stored(address) { invalidate(edit @cache, edit @fill, address) }
-    if is_guessing and mispredicts(edit @predictor, edit @scoreboard, step, @backend.machine.pc) {
-      lost = @predictor.settings.penalty
-      break
-    }
-
-    if @backend.machine.pc != next_address(step.address) { break }
+    if lost is not none or @backend.machine.pc != next_address(step.address) { break }
   }
 
   prove is_up_to_date(@cache, @fill, @backend)
   @counts.add_instructions(supplied)
+  @counts.add_lost(lost)
   Cycle { outcome: :miss, supplied, lost }
 }
 
@@ -282,7 +340,8 @@ inline fn Processor.supply_from_cache(
 ) -> Cycle {
   proved require @cache.is_filled(first) and @cache.trace(first)[0].address == @backend.machine.pc
   proved require @backend.stop is none and room > 0 and @has_room_for(room)
-  claim @has_supplied(old self, result.supplied, room) and result.outcome is not :miss
+  proved require is_guessing == @predictor.is_guessing()
+  claim @has_supplied(old self, result, room) and result.outcome is not :miss
 
   var place = first, trace = @cache.trace(first), used: Size = 0
   var overwritten: Address? = none, has_left_path = false, lost: Penalty? = none
@@ -295,6 +354,10 @@ inline fn Processor.supply_from_cache(
     invariant @backend.start == old @backend.start and @backend.limit == old @backend.limit
     invariant @backend.reported == @backend.completed
     invariant has_just_untouched(@cache, old self, @backend.completed)
+    invariant has_followed(@predictor, @scoreboard, @backend.completed, @backend.machine.pc)
+    invariant @predictor.settings == old @predictor.settings
+    invariant lost is none and @scoreboard.wrong == old @scoreboard.wrong
+    invariant used == 0 or not is_last_wrong(@predictor.settings, @backend)
 
     if trace[used].address != @backend.machine.pc {
       place = @cache.find_other_path(place, used, @backend.machine.pc) else {
@@ -306,11 +369,19 @@ inline fn Processor.supply_from_cache(
     }
 
     step = trace[used]
+    prove step.instruction.op is not :halt and @backend.is_fresh(step)
     effect = @backend.complete(step, on_complete) else break
+    prove @backend.stop is none and @backend.reported == @backend.completed
+    spec written: Address? = if effect is :stored(address) { address } else { none }
+    prove are_fresh_except(@fill.steps, @backend, written)
+    prove are_fresh_except(trace, @backend, written)
+    prove every other: Trace {
+      if @cache.has(other) { are_fresh_except(other, @backend, written) }
+    }
+
     used += 1
-    if is_guessing and mispredicts(edit @predictor, edit @scoreboard, step, @backend.machine.pc) {
+    if is_guessing and mispredicts(edit @predictor, edit @scoreboard, step, @backend) {
       lost = @predictor.settings.penalty
-      break
     }
 
     if effect is :stored(address) {
@@ -322,6 +393,8 @@ inline fn Processor.supply_from_cache(
 
       @fill.invalidate(address)
     }
+
+    if lost is not none { break }
   }
 
   prove are_fresh_except(@fill.steps, @backend, overwritten)
@@ -341,17 +414,30 @@ inline fn Processor.supply_from_cache(
   @cache.mark_used(place)
   if overwritten is some(address) { invalidate(edit @cache, edit @fill, address) }
   @counts.add_instructions(used)
+  @counts.add_lost(lost)
   Cycle { outcome, supplied: used, lost }
 }
 
-// Tells the predictor that a step has completed and gone on to `next`. Returns the penalty if it
-// guessed wrong.
+// Tells the predictor where the step that just completed went. Returns whether it guessed wrong.
 inline fn mispredicts(
   edit predictor: Predictor,
   edit scoreboard: Scoreboard,
   step: Step,
-  next: Address,
+  backend: Backend,
 ) -> Bool {
+  proved require predictor.is_guessing() and backend.completed.last()?.step == step
+  proved require has_followed(
+    predictor,
+    scoreboard,
+    backend.completed[..backend.completed.size - 1],
+    step.address,
+  )
+  claim has_followed(predictor, scoreboard, backend.completed, backend.machine.pc)
+  claim result == is_last_wrong(predictor.settings, backend)
+  claim scoreboard.wrong == old scoreboard.wrong + Int(result)
+  claim predictor.settings == old predictor.settings
+
+  next = backend.machine.pc
   verdict = predictor.judge(step, next)
   predictor.learn(step, next)
   scoreboard.record(step, verdict)
