@@ -298,11 +298,9 @@ inline fn Processor.supply_from_memory(
   while supplied < room and branches < @config.branches {
     invariant is_up_to_date(@cache, @fill, @backend) and keeps_to(@config, @cache, @fill)
     invariant @backend.stop is none and @backend.completed.size == @counts.instructions + supplied
-    invariant @backend.start == old @backend.start and @backend.limit == old @backend.limit
     invariant @backend.reported == @backend.completed
     invariant has_just_untouched(@cache, old self, @backend.completed)
     invariant has_followed(@predictor, @scoreboard, @backend.completed, @backend.machine.pc)
-    invariant @predictor.settings == old @predictor.settings
     invariant lost is none and @scoreboard.wrong == old @scoreboard.wrong
     invariant supplied == 0 or not is_last_wrong(@predictor.settings, @backend)
 
@@ -351,11 +349,9 @@ inline fn Processor.supply_from_cache(
     invariant used > 0 or trace[0].address == @backend.machine.pc
     invariant are_fresh(trace, @backend) and fits_in_trace(trace, @config)
     invariant @backend.stop is none and @backend.completed.size == @counts.instructions + used
-    invariant @backend.start == old @backend.start and @backend.limit == old @backend.limit
     invariant @backend.reported == @backend.completed
     invariant has_just_untouched(@cache, old self, @backend.completed)
     invariant has_followed(@predictor, @scoreboard, @backend.completed, @backend.machine.pc)
-    invariant @predictor.settings == old @predictor.settings
     invariant lost is none and @scoreboard.wrong == old @scoreboard.wrong
     invariant used == 0 or not is_last_wrong(@predictor.settings, @backend)
 
