@@ -27,3 +27,8 @@ check sort 41 33214 65484
 for rule in full half loops calls both blocks; do
   "$PROGRAM" log patch.bin --rule "$rule" | cmp uncached -
 done
+
+# So it does under every predictor.
+for predictor in static bimodal gshare; do
+  "$PROGRAM" log patch.bin --rule full --predictor "$predictor" | cmp uncached -
+done
