@@ -1,18 +1,20 @@
 # Notes
 
 ## Open questions
-None.
+- Should a locked trace survive a write to its code? The ticket for `--lock` says that it "stays in the cache for the rest of the run", but SPEC.md says that a write removes every trace containing those bytes, and a stale trace would run the wrong instructions. So rules 1 and 3 win: the write removes it, and it counts as overwritten. The address stays locked, so the next trace that's stored from there is locked too.
 
 ## Rules that must always hold
 1. My program completes exactly the same instructions, in the same order, with the cache on or off, and under every predictor.
 2. A trace is used only as far as its branch outcomes agree with the path that my program really takes.
-3. When my program writes to code, every trace that contains those bytes is removed, and no other.
+3. When my program writes to code, every trace that contains those bytes is removed, even a locked one, and no other.
 4. The cache never has more traces, or longer ones, than I configured.
 5. The report's counts are true: each completed instruction is counted once, and the copies that it reports are the copies that the cache held.
 6. No program, however damaged, crashes the emulator. A bad instruction stops the machine with a message.
 7. `assemble` saves nothing unless my source assembles, and never saves over that source.
 8. A guess depends only on what ran before it, so the same guesses are wrong with the cache on or off, under every rule and size.
 9. Each wrong guess ends its cycle and costs the penalty exactly once. Nothing else loses a cycle.
+10. A locked trace is never evicted to make room for another.
+11. Without `--lock`, nothing is locked, no finished trace is dropped for lack of room, and the report doesn't mention locks.
 
 ## Other rules
 - Wasted space is every copy of an instruction after the first. The unused room at the end of a short trace isn't counted.
@@ -25,6 +27,8 @@ None.
 - A bad value for a predictor's option is refused even if that predictor wouldn't use it.
 - A `ret` or `jr` that faults isn't guessed, and loses no cycle.
 - The word after 0xfffc is 0x0000, both for a branch to the next word and for a return address.
+- An address for `--lock` has no sign, and can't be a label or a sum. Its `0x` is in lower case, and its digits may be in either. A bad one is refused even if the cache is off.
+- If no instruction completed, the report says only that, and doesn't list the locks.
 - `log` writes its numbers without commas, as in `cycle 1002: miss, then 1000 lost`.
 - A line of assembly ends at LF or CR LF, so a comment goes on past a CR alone. A comment may have bytes that aren't UTF-8.
 - In assembly, only a decimal number may have a minus sign, and there's no subtraction: write `end + -4`.
