@@ -17,6 +17,7 @@ pub type Cache {
   // Each set is in order of use, with the most recent first.
   pub readonly sets: List<List<Trace>>,
   pub readonly ways: Positive,
+  pub readonly locked: Set<Address>,  // A trace that starts at one of these is never evicted.
   pub readonly census: Census = Census(),
   pub readonly built: Int = 0,
   pub readonly evicted: Int = 0,
@@ -57,11 +58,11 @@ pub spec fn contains(steps: [Step], address: Address) -> Bool {
   any step in steps { step.address == address }
 }
 
-pub fn Cache.new(sets: SetCount, ways: Positive) -> Cache {
+pub fn Cache.new(sets: SetCount, ways: Positive, take locked: Set<Address>) -> Cache {
   claim every trace: Trace { not result.has(trace) }
   claim result.sets.size == sets and result.ways == ways
 
-  Cache { sets: List.filled(sets, []), ways }
+  Cache { sets: List.filled(sets, []), ways, locked }
 }
 
 fn Cache.set_for(self, start: Address) -> Size { Int(start / 4) & (@sets.size - 1) }
@@ -140,7 +141,8 @@ pub fn Cache.mark_used(edit self, place: Place) {
   for way in reverse 0..place.way { traces.swap(way, way + 1) }
 }
 
-// If the trace's set is full, it replaces the one that was used least recently.
+// If the trace's set is full, it replaces the least recently used one that isn't locked. If they're
+// all locked, it's dropped.
 pub fn Cache.insert(edit self, take trace: Trace) {
   claim @has(old trace)
   claim every other: Trace {
@@ -150,14 +152,15 @@ pub fn Cache.insert(edit self, take trace: Trace) {
   claim @built == old @built + 1 and @last_built == old trace
   claim @has_made_room(old self, (old @sets)[@set_for((old trace)[0].address)])
 
-  @last_built = proof_only(trace)
   edit traces = @sets[@set_for(trace[0].address)]
   if traces.size == @ways {
-    @last_evicted = proof_only(traces[@ways - 1])
-    @census.remove(traces.remove(@ways - 1))
+    way = traces.find_last_where(rival => not @locked.has(rival[0].address)) else return
+    @last_evicted = proof_only(traces[way])
+    @census.remove(traces.remove(way))
     @evicted += 1
   }
 
+  @last_built = proof_only(trace)
   @census.add(trace)
   traces.insert(0, trace)
   @built += 1
@@ -175,6 +178,7 @@ spec fn Cache.has_made_room(self, before: Cache, rivals: [Trace]) -> Bool {
 
 // Removes every trace that contains the word at this address. Such a trace usually starts nearby,
 // so the search works outward from the address's own set, until the census has no copy left.
+// A locked trace goes too, or it would supply an instruction that's no longer in memory.
 pub fn Cache.invalidate(edit self, address: Address) {
   claim every trace: Trace {
     @has(trace) == ((old self).has(trace) and not contains(trace, address))

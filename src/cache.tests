@@ -4,8 +4,13 @@ fn trace_of(addresses: [Address]) -> Trace {
   addresses.map(address => Step { address, instruction: Instruction { op: :add } })
 }
 
-fn cache_with(sets: SetCount, ways: Positive, paths: [List<Address>]) -> Cache {
-  var cache = Cache(sets, ways)
+fn cache_with(
+  sets: SetCount,
+  ways: Positive,
+  paths: [List<Address>],
+  locked: [Address] = [],
+) -> Cache {
+  var cache = Cache(sets, ways, Set.of(locked))
   for path in paths { cache.insert(trace_of(path)) }
   cache
 }
@@ -34,6 +39,30 @@ test "a full set gives up the trace that was used least recently" {
   cache.insert(trace_of([12]))
   expect cache.paths() == [[12], [0], [8]]
   expect cache.built == 4 and cache.evicted == 1 and not cache.holds(4)
+}
+
+test "a full set passes over its locked traces, but not one that only goes through a lock" {
+  cache = cache_with(1, 4, [[0, 4], [0, 8], [4, 0], [8], [12]], locked: [0])
+  expect cache.paths() == [[12], [8], [0, 8], [0, 4]]
+  expect cache.built == 5 and cache.evicted == 1
+}
+
+test "a set that's full of locked traces drops a new one, even if that would be locked" {
+  start: Address = each(0, 8, 16)
+  cache = cache_with(2, 2, [[0, 4], [8], [start, 8], [4]], locked: [0, 8])
+  expect cache.paths() == [[8], [0, 4], [4]]
+  expect cache.built == 3 and cache.evicted == 0
+  expect cache.census.held == 4 and cache.census.peak_of(8)?.copies == 1
+}
+
+test "a write removes a locked trace, and the next one from its address is locked too" {
+  var cache = cache_with(1, 1, [[0, 4]], locked: [0])
+  cache.invalidate(4)
+  expect cache.paths().is_empty() and cache.overwritten == 1
+
+  cache.insert(trace_of([0, 8]))
+  cache.insert(trace_of([12]))
+  expect cache.paths() == [[0, 8]]
 }
 
 test "a write removes the traces that contain its word, and not those that jump over it" {
