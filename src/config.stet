@@ -1,6 +1,6 @@
 // The sizes of the hardware that's being measured.
 import cli
-import ./isa { memory_words }
+import ./isa { Address, address_text, memory_words }
 
 pub type Positive = Int where it >= 1, "must be at least 1"
 
@@ -25,15 +25,39 @@ pub data Prediction {
   returns: ReturnCount = 16,            // return addresses that are remembered
 }
 
+// Locks every trace that starts at this address.
+pub data Lock { address: Address }
+
+pub Lock is Shown {
+  fn text(self) -> Text { address_text(@address) }
+}
+
+pub Lock is FromText {
+  misfit = "must be a multiple of 4 from 0 to 0xfffc, in decimal or 0x hexadecimal"
+
+  fn read(text: Str) -> Lock? {
+    number = if text.strip_prefix("0x") is some(hex) {
+      hex.parse_digits(16)
+    } else {
+      text.parse_digits(10)
+    }
+
+    Lock { address: try Address.of(try number) }
+  }
+}
+
 // The comments beside the fields are the command line's help.
 pub data Config {
   sets: SetCount = 64,      // sets in the cache
   ways: Positive = 4,       // traces in each set
   width: Positive = 16,     // most instructions in a cycle or a trace
   branches: Positive = 3,   // most conditional branches in a cycle or a trace
+  locks: List<Lock> = [],   // never evict a trace that starts here
   limit: Positive? = none,  // stop after this many instructions
 }
 
-pub Config is cli.Cli
+pub fn Config.locked_addresses(self) -> Set<Address> { Set.of(@locks.map(lock => lock.address)) }
+
+pub Config is cli.Cli { locks as "--lock ADDRESS" }
 pub Prediction is cli.Cli { predictor as "--predictor" }
 pub PredictorKind is cli.Cli

@@ -26,6 +26,7 @@ pub data Model {
   built: Int = 0,
   evicted: Int = 0,
   overwritten: Int = 0,
+  dropped: Int = 0,
 }
 
 // A faulting instruction is on the path, and is fetched like any other, but is never supplied.
@@ -140,13 +141,19 @@ fn Model.store_finished_trace(edit self) {
   if not @is_finished(steps) { return }
 
   trace = steps.map(step => step.address)
+  @filling = none
   rivals = @traces.filter(other => @set_of(other) == @set_of(trace))
   if rivals.size == @config.ways {
-    @traces.retain(other => other != rivals[0])
+    unlocked = rivals.filter(other => @config.locks.all(lock => lock.address != other[0]))
+    if unlocked.is_empty() {
+      @dropped += 1
+      return
+    }
+
+    @traces.retain(other => other != unlocked[0])
     @evicted += 1
   }
 
   @traces.push(trace)
   @built += 1
-  @filling = none
 }

@@ -510,6 +510,104 @@ test "a later right guess doesn't change the instruction that's listed" with sce
   })
 }
 
+// Three blocks take turns, so a smaller cache never hits unless one is locked.
+const three_blocks = """
+  li r1, 4
+  a: addi r1, r1, -1
+  jmp b
+  c: bne r1, r0, a
+  halt
+  b: addi r2, r2, 1
+  jmp c
+  """
+
+test "log shows a locked trace that hits while the others replace each other" with scenarios {
+  with_tool(() => {
+    write_file("p.asm", three_blocks)
+    expected = """
+      0x0000  li r1, 4
+      0x0004  addi r1, r1, -1
+      0x0008  jmp 0x0014
+      ------  cycle 1: miss
+      0x0014  addi r2, r2, 1
+      0x0018  jmp 0x000c
+      ------  cycle 2: miss
+      0x000c  bne r1, r0, 0x0004
+      ------  cycle 3: miss
+      0x0004  addi r1, r1, -1
+      0x0008  jmp 0x0014
+      ------  cycle 4: miss
+      0x0014  addi r2, r2, 1
+      0x0018  jmp 0x000c
+      ------  cycle 5: miss
+      0x000c  bne r1, r0, 0x0004
+      ------  cycle 6: miss
+      0x0004  addi r1, r1, -1
+      0x0008  jmp 0x0014
+      ------  cycle 7: hit
+      0x0014  addi r2, r2, 1
+      0x0018  jmp 0x000c
+      ------  cycle 8: miss
+      0x000c  bne r1, r0, 0x0004
+      ------  cycle 9: miss
+      0x0004  addi r1, r1, -1
+      0x0008  jmp 0x0014
+      ------  cycle 10: hit
+      0x0014  addi r2, r2, 1
+      0x0018  jmp 0x000c
+      ------  cycle 11: miss
+      0x000c  bne r1, r0, 0x0004
+      0x0010  halt
+      ------  cycle 12: miss
+
+      """
+    expect run_command("log p.asm -r blocks --cycles --sets 1 --ways 2 --lock 0x0004")
+      == CommandResult { stdout: expected }
+  })
+}
+
+test "a lock has no effect with the cache off" with scenarios {
+  with_tool(() => {
+    expect run_command("log countdown.asm --cycles --lock 0 --lock 4")
+      == run_command("log countdown.asm --cycles")
+  })
+}
+
+test "a lock is refused unless it's a word's address, in decimal or hexadecimal" with scenarios {
+  with_tool(() => {
+    command = each("run", "log") + " countdown.asm"
+    message = "--lock must be a multiple of 4 from 0 to 0xfffc, in decimal or 0x hexadecimal"
+    out_of_range: [Str] = ["0x0006", "2", "65535", "65536", "0x10000", "18446744073709551620"]
+    malformed: [Str] = ["-4", "-0", "+4", "0x", "0x-4", "0X4", "c", "4.0", "0+4", "4,8", "again"]
+    for address in out_of_range + malformed {
+      expect run_command("{command} --lock 4 --lock {address}")
+        == failure(2, "{message} (see --help)")
+    }
+
+    expect run_command("{command} --lock=") == failure(2, "{message} (see --help)")
+  })
+}
+
+test "a write removes a locked trace, so the new instruction is the one that runs" with scenarios {
+  with_tool(() => {
+    source = """
+             jmp  again
+             halt
+      again: li   r2, 0
+             out  r2
+             jmp  patch
+             halt
+      patch: addi r2, r2, 1
+             sb   r2, again + 2(r0)
+             jmp  again
+      """
+    write_file("p.asm", source)
+    locked = run_command("log p.asm --limit 19 -r blocks --lock 8")
+    expect locked == run_command("log p.asm --limit 19")
+    expect locked.stdout.contains("0x0008  li r2, 2\n0x000c  out r2  ; 2\n")
+  })
+}
+
 // The cycles that supplied something, and so are counted.
 fn counted(model: Model) -> List<ModelCycle> { model.cycles.filter(cycle => cycle.supplied > 0) }
 

@@ -171,7 +171,7 @@ pub fn Processor.new(
 
   Processor {
     backend: Backend(Machine(image), config.limit),
-    cache: Cache(config.sets, config.ways, Set()),
+    cache: Cache(config.sets, config.ways, config.locked_addresses()),
     fill: FillUnit(rule, config),
     predictor: Predictor(prediction),
     config,

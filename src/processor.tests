@@ -1,4 +1,5 @@
 import ./assembler
+import ./config { Lock }
 import ./fetch_model { ModelCycle }
 import ./guess_model { Choices }
 import ./reference
@@ -105,6 +106,11 @@ test "a partial match builds a second trace from the same address" {
 test "with one way, two paths keep replacing each other" {
   expect story(alternating, :loops, Config { ways: 1, limit: 18 })
     == "miss 2, miss 2, partial 2, miss 3 =1, partial 2, miss 2, partial 2, miss 3 =1"
+}
+
+test "with one way and a lock, the first path stays" {
+  expect story(alternating, :loops, Config { ways: 1, locks: [Lock { address: 0 }], limit: 18 })
+    == "miss 2, miss 2, partial 2, miss 3 =1, hit 4, partial 2, miss 3 =1"
 }
 
 test "a trace that rewrites its own next instruction stops there" {
@@ -396,4 +402,49 @@ test "the scattered programs overwrite traces in caches of every size" {
   }
 
   expect overwritten >= 5
+}
+
+fn with_random_locks(config: Config, image: Image, seed: u64) -> Config {
+  starts = reference.random_starts(reference.execute(image, 300), seed)
+  Config { ..config, locks: starts.map(start => Lock { address: u16(start) }) }
+}
+
+test "with locks, the same instructions complete, in the cycles that the slow model says" (
+  seed: u64,
+  lock_seed: u64,
+  hardware: Hardware,
+  rule: Rule?,
+  choices: Choices,
+) {
+  image = if seed % 4 == 3 {
+    reference.scattered_program(seed)
+  } else {
+    reference.random_program(seed)
+  }
+
+  config = with_random_locks(hardware.config(), image, lock_seed)
+  expect_same_instructions(image, config, rule, choices.settings())
+  _ = expect_same_cycles(image, config, rule, choices.settings())
+}
+
+test "the random locks drop traces, leave some to evict, and lose others to writes" {
+  set_time_limit(120s)
+  var dropped = 0, evicted = 0, locked_overwritten = 0
+  for seed in 0..60 {
+    (image, rule) = (reference.random_program(u64(seed)), Rule.all[seed % 6])
+    config = with_random_locks(Config { sets: 1, ways: 3, width: 8, limit: 300 }, image, u64(seed))
+    expect_same_instructions(image, config, rule)
+    _ = expect_same_cycles(image, config, rule)
+
+    model = fetch_model.simulate_fetch(reference.execute(image, 300), config, rule)
+    locked = model.cycles.map(cycle => {
+      cycle.traces.count(trace => config.locks.any(lock => lock.address == trace[0]))
+    })
+
+    dropped += Int(model.dropped > 5)
+    evicted += Int(model.evicted > 5 and locked.max() != 0)
+    locked_overwritten += Int(not locked.is_sorted())
+  }
+
+  expect dropped >= 10 and evicted >= 10 and locked_overwritten >= 10
 }

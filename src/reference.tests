@@ -204,3 +204,10 @@ fn random_piece(edit rng: random.Rng, region: Region, at: Int, other: Region) ->
     else => [word_of(1, 0, 0, 0)]
   }
 }
+
+// Addresses to lock: a random share of those that complete, in any order and with repeats.
+pub fn random_starts(execution: Execution, seed: u64) -> List<Int> {
+  var rng = random.new(seed)
+  addresses = Set.of(execution.completed.map(done => done.address)).keys()
+  List.filled_by(rng.below(2 * addresses.size + 1), _ => addresses[rng.below(addresses.size)])
+}
