@@ -1,5 +1,6 @@
 // These tests run the real main on a simulated machine.
 import server/scenarios { CommandResult, read_file_bytes, run_command, write_file }
+import ./config { Lock }
 import ./fetch_model { Model, ModelCycle }
 import ./guess_model { Choices }
 import ./reference
@@ -608,6 +609,202 @@ test "a write removes a locked trace, so the new instruction is the one that run
   })
 }
 
+test "run doesn't count a trace that's dropped" with scenarios {
+  with_tool(() => {
+    write_file("p.asm", three_blocks)
+    expected = """
+      The program halted after 22 instructions.
+      The cache has 1 set of 1 trace, each of up to 16 instructions and 3 branches.
+      Traces are locked at 0x0014.
+
+      blocks  ends a trace at every branch or jump
+
+      rule      per cycle   gain    hit  partial   miss  held  duplicates  wasted  built  evicted  overwritten
+      off            1.83  1.00x
+      blocks *       1.83  1.00x  25.0%     0.0%  75.0%   2.1         0.0    0.0%      2        1            0
+
+      per cycle: instructions supplied. held, duplicates: instructions in the cache, on average.
+      * No other rule here is as good in both gain and duplicates, and better in one.
+
+      No instruction was in the cache more than once.
+
+      """
+    expect run_command("run p.asm -r blocks --sets 1 --ways 1 --lock 20")
+      == CommandResult { stdout: expected }
+  })
+}
+
+test "a lock where no trace starts is listed, and locks nothing" with scenarios {
+  with_tool(() => {
+    write_file("p.asm", three_blocks)
+    expected = """
+      The program halted after 22 instructions.
+      The cache has 1 set of 2 traces, each of up to 16 instructions and 3 branches.
+      Traces are locked at 0x0018, 0xfffc.
+
+      blocks  ends a trace at every branch or jump
+
+      rule      per cycle   gain   hit  partial    miss  held  duplicates  wasted  built  evicted  overwritten
+      off            1.83  1.00x
+      blocks *       1.83  1.00x  0.0%     0.0%  100.0%   3.4         0.0    0.0%     12       10            0
+
+      per cycle: instructions supplied. held, duplicates: instructions in the cache, on average.
+      * No other rule here is as good in both gain and duplicates, and better in one.
+
+      No instruction was in the cache more than once.
+
+      """
+    expect run_command("run p.asm -r blocks --sets 1 --ways 2 --lock 0x18 --lock 0xfffc")
+      == CommandResult { stdout: expected }
+  })
+}
+
+test "a lock covers every path from its address" with scenarios {
+  with_tool(() => {
+    source = """
+      li r4, 3
+      again: li r1, 6
+      top: andi r2, r1, 1
+      beq r2, r0, even
+      addi r3, r3, 5
+      even: addi r1, r1, -1
+      bne r1, r0, top
+      sw r3, 256(r0)
+      addi r4, r4, -1
+      bne r4, r0, again
+      out r3
+      halt
+      """
+    write_file("p.asm", source)
+    expected = """
+      45
+      The program halted after 96 instructions.
+      The cache has 1 set of 2 traces, each of up to 16 instructions and 3 branches.
+      Traces are locked at 0x0008.
+
+      loops   ends a trace at a backward branch or jump
+
+      rule     per cycle   gain    hit  partial   miss  held  duplicates  wasted  built  evicted  overwritten
+      off           3.43  1.00x
+      loops *       3.84  1.12x  52.0%     4.0%  44.0%   8.7         3.7   42.4%      3        1            0
+
+      per cycle: instructions supplied. held, duplicates: instructions in the cache, on average.
+      * No other rule here is as good in both gain and duplicates, and better in one.
+
+      Most copies in the cache at once, for 3 of 4 duplicated instructions:
+
+      address  label  instruction         loops
+      0x0008   top    andi r2, r1, 1          2
+      0x000c   top+4  beq r2, r0, 0x0014      2
+      0x0014   even   addi r1, r1, -1         2
+
+      """
+    expect run_command("run p.asm -r loops --sets 1 --ways 2 --top 3 --lock 0x0008")
+      == CommandResult { stdout: expected }
+  })
+}
+
+test "run lists each lock once, in rising order, before the predictor" with scenarios {
+  with_tool(() => {
+    source = """
+      li r1, 12
+      top: andi r2, r1, 1
+      beq r2, r0, even
+      addi r3, r3, 5
+      even: add r3, r3, r1
+      addi r1, r1, -1
+      bne r1, r0, top
+      out r3
+      halt
+      """
+    write_file("p.asm", source)
+    expected = """
+      108
+      The program halted after 69 instructions.
+      The cache has 1 set of 1 trace, each of up to 16 instructions and 3 branches.
+      Traces are locked at 0x0004, 0x0014.
+      The static predictor got 7 of 24 guesses wrong, which lost 14 cycles.
+
+      full    ends a trace only when it's full
+      loops   ends a trace at a backward branch or jump
+
+      rule     per cycle   gain    hit  partial   miss  held  duplicates  wasted  built  evicted  overwritten
+      off           2.09  1.00x
+      full          1.86  0.89x   0.0%    34.8%  65.2%   6.5         1.8   28.0%      2        1            0
+      loops *       2.09  1.00x  26.3%    26.3%  47.4%   5.7         0.0    0.0%      2        1            0
+
+      per cycle: instructions supplied. held, duplicates: instructions in the cache, on average.
+      * No other rule here is as good in both gain and duplicates, and better in one.
+
+      Most copies in the cache at once, for 2 of 2 duplicated instructions:
+
+      address  label  instruction         full  loops
+      0x0004   top    andi r2, r1, 1         2      1
+      0x0008   top+4  beq r2, r0, 0x0010     2      1
+
+      Most wrong guesses, for 2 of 2 mispredicted instructions:
+
+      address  label   instruction         guesses  wrong
+      0x0008   top+4   beq r2, r0, 0x0010       12      6
+      0x0018   even+8  bne r1, r0, 0x0004       12      1
+
+      """
+    expect run_command(
+      "run p.asm -r full -r loops --sets 1 --ways 1 --predictor static --penalty 2 --top 2 --lock 0x14 --lock 4 --lock 0x0004"
+    ) == CommandResult { stdout: expected }
+  })
+}
+
+test "run compares the rules with a function's traces locked" with scenarios {
+  with_tool(() => {
+    source = """
+      li r1, 6
+      top: call f
+      call g
+      call f
+      addi r1, r1, -1
+      bne r1, r0, top
+      out r2
+      halt
+      f: addi r2, r2, 1
+      ret
+      g: addi r2, r2, 10
+      ret
+      """
+    write_file("p.asm", source)
+    expected = """
+      72
+      The program halted after 69 instructions.
+      The cache has 1 set of 5 traces, each of up to 16 instructions and 3 branches.
+      Traces are locked at 0x0028.
+
+      calls   ends a trace at a call, a return or a computed jump
+      blocks  ends a trace at every branch or jump
+
+      rule     per cycle   gain    hit  partial   miss  held  duplicates  wasted  built  evicted  overwritten
+      off           1.64  1.00x
+      calls *       1.77  1.08x  76.9%     2.6%  20.5%   8.5         0.0    0.0%      6        1            0
+      blocks        1.64  1.00x  38.1%     0.0%  61.9%   7.4         0.0    0.0%     26       21            0
+
+      per cycle: instructions supplied. held, duplicates: instructions in the cache, on average.
+      * No other rule here is as good in both gain and duplicates, and better in one.
+
+      No instruction was in the cache more than once.
+
+      """
+    expect run_command("run p.asm -r calls -r blocks --sets 1 --ways 5 --lock 0x0028")
+      == CommandResult { stdout: expected }
+  })
+}
+
+test "a lock may have leading zeros, and hexadecimal digits in either case" with scenarios {
+  with_tool(() => {
+    printed =
+      run_command("run countdown.asm --lock 65532 --lock 0x0FFFc --lock 020 --lock 0").stdout
+    expect printed.contains("\nTraces are locked at 0x0000, 0x0014, 0xfffc.\n")
+  })
+}
+
 // The cycles that supplied something, and so are counted.
 fn counted(model: Model) -> List<ModelCycle> { model.cycles.filter(cycle => cycle.supplied > 0) }
 
@@ -680,11 +877,14 @@ test "run prints the slow model's figures for the sizes and predictor that it's 
   sizes: Sizes,
   rule: Rule,
   choices: Choices,
+  lock_seed: u64?,
 ) with scenarios {
   Sizes { set_bits, ways, width, branches, top } = sizes
-  config = Config { sets: 1 << (set_bits - 1), ways, width, branches }
   image = reference.random_program(seed)
   execution = reference.execute(image, 200)
+  starts = if lock_seed is some(chosen) { reference.random_starts(execution, chosen) } else { [] }
+  locks = starts.map(start => Lock { address: u16(start) })
+  config = Config { sets: 1 << (set_bits - 1), ways, width, branches, locks }
   prediction = choices.settings()
   uncached = fetch_model.simulate_fetch(execution, config, none, prediction)
   model = fetch_model.simulate_fetch(execution, config, rule, prediction)
@@ -694,6 +894,7 @@ test "run prints the slow model's figures for the sizes and predictor that it's 
       + " --predictor {prediction.predictor.name} --penalty {prediction.penalty}"
       + " --counters {prediction.counters} --history {prediction.history}"
       + " --returns {prediction.returns}"
+      + starts.map(start => " --lock {start}").join("")
     printed = run_command("run random {options} --limit 200 --top {top} -r {rule.name}").stdout
     (speeds, wrong_table) = printed.cut_text("\nMost wrong guesses")
     expect_guesses(speeds, wrong_table, execution.completed, prediction, top)

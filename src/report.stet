@@ -1,10 +1,10 @@
 // Lays out a comparison as text.
 import unicode { Align }
 import ./comparison { Comparison, Trial }
-import ./config { Positive }
+import ./config { Config, Positive }
 import ./copies { copies_table }
 import ./counts { Counts }
-import ./isa { memory_bytes }
+import ./isa { address_text, memory_bytes }
 import ./listing { Listing, Row }
 import ./processor { Processor }
 import ./scoreboard { Score, Scoreboard }
@@ -31,12 +31,20 @@ fn heading(comparison: Comparison) -> Text {
   branches = config.branches.with_noun("branch", "branches")
   var text = "The program {ending} after {completed}.\n"
   text.add("The cache has {sets} of {ways}, each of up to {width} and {branches}.\n")
+  text.add(locks_line(config))
   text.add("{prediction_line(comparison)}\n")
   for trial in comparison.trials {
     text.add("{trial.rule.name.pad_end(7)} ends a trace {trial.rule.summary}\n")
   }
 
   text
+}
+
+fn locks_line(config: Config) -> Text {
+  if config.locks.is_empty() { return "" }
+
+  addresses = config.locked_addresses().keys().sorted().map(address => address_text(address))
+  "Traces are locked at {addresses.join(", ")}.\n"
 }
 
 // The same guesses are wrong under every rule, so one line covers them all.
