@@ -36,6 +36,9 @@ pub type Cache {
   // It never grows.
   claim every method { @sets.size == old @sets.size and @ways == old @ways }
 
+  // Its locks never change.
+  claim every method { identical(@locked, old @locked) }
+
   // The census counts exactly the copies that are in the traces.
   claim every address: Address {
     @census.copies_of(address) == @sets.sum(traces => copies_in_set(traces, address))
@@ -60,7 +63,7 @@ pub spec fn contains(steps: [Step], address: Address) -> Bool {
 
 pub fn Cache.new(sets: SetCount, ways: Positive, take locked: Set<Address>) -> Cache {
   claim every trace: Trace { not result.has(trace) }
-  claim result.sets.size == sets and result.ways == ways
+  claim result.sets.size == sets and result.ways == ways and identical(result.locked, old locked)
 
   Cache { sets: List.filled(sets, []), ways, locked }
 }
@@ -144,17 +147,28 @@ pub fn Cache.mark_used(edit self, place: Place) {
 // If the trace's set is full, it replaces the least recently used one that isn't locked. If they're
 // all locked, it's dropped.
 pub fn Cache.insert(edit self, take trace: Trace) {
-  claim @has(old trace)
   claim every other: Trace {
     if @has(other) { other == old trace or (old self).has(other) }
   }
 
-  claim @built == old @built + 1 and @last_built == old trace
-  claim @has_made_room(old self, (old @sets)[@set_for((old trace)[0].address)])
+  // No locked trace is lost.
+  claim every other: Trace {
+    if (old self).has(other) and @is_locked(other) { @has(other) }
+  }
+
+  spec rivals = (old @sets)[(old self).set_for((old trace)[0].address)]
+  claim if rivals.size == @ways and (every rival in rivals { @is_locked(rival) }) {
+    identical(self, old self)
+  } else {
+    @has(old trace)
+      and @built == old @built + 1
+      and @last_built == old trace
+      and @has_made_room(old self, rivals)
+  }
 
   edit traces = @sets[@set_for(trace[0].address)]
   if traces.size == @ways {
-    way = traces.find_last_where(rival => not @locked.has(rival[0].address)) else return
+    way = traces.find_last_where(other => not @locked.has(other[0].address)) else return
     @last_evicted = proof_only(traces[way])
     @census.remove(traces.remove(way))
     @evicted += 1
@@ -166,11 +180,19 @@ pub fn Cache.insert(edit self, take trace: Trace) {
   @built += 1
 }
 
-// Whether the last of these traces has been evicted, if they filled a set, and no other has gone.
+spec fn Cache.is_locked(self, trace: Trace) -> Bool { @locked.has(trace[0].address) }
+
+spec fn Cache.is_last_unlocked(self, traces: [Trace], way: Int) -> Bool {
+  not @is_locked(traces[way]) and every later in way + 1..traces.size { @is_locked(traces[later]) }
+}
+
+// Whether the last of these traces that isn't locked has been evicted, if they filled a set, and no
+// other has gone.
 spec fn Cache.has_made_room(self, before: Cache, rivals: [Trace]) -> Bool {
   is_full = rivals.size == @ways
   @evicted == before.evicted + Int(is_full)
-    and (not is_full or @last_evicted == rivals[@ways - 1])
+    and (not is_full
+      or any way, rival in rivals { @last_evicted == rival and @is_last_unlocked(rivals, way) })
     and every trace: Trace {
       if before.has(trace) { @has(trace) or (is_full and @last_evicted == trace) }
     }

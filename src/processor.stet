@@ -27,7 +27,7 @@ pub type Processor {
   // No instruction in the cache, or in the trace that's being built, has been written since it ran.
   claim is_up_to_date(@cache, @fill, @backend)
 
-  // The cache has no more traces than were configured, and no longer ones.
+  // The cache has no more traces than were configured, and no longer ones. It has the same locks.
   claim keeps_to(@config, @cache, @fill)
   claim every method { @config == old @config and @fill.rule == old @fill.rule }
 
@@ -119,9 +119,14 @@ pub proof fn guesses_the_same(first: Processor, second: Processor) {
   ends_the_same(first, second)
 }
 
+spec fn is_locked(config: Config, start: Address) -> Bool {
+  any lock in config.locks { lock.address == start }
+}
+
 spec fn keeps_to(config: Config, cache: Cache, fill: FillUnit) -> Bool {
   cache.sets.size == config.sets
     and cache.ways == config.ways
+    and (every address: Address { cache.locked.has(address) == is_locked(config, address) })
     and fill.config == config
     and every trace: Trace {
       if cache.has(trace) { fits_in_trace(trace, config) }
@@ -213,6 +218,13 @@ pub inline fn Processor.cycle(edit self, on_complete: fn(Step, Effect)) -> Cycle
       @cache.has(trace) or (@cache.evicted > old @cache.evicted and @cache.last_evicted == trace)
     } else {
       not @cache.has(trace) or (@cache.built > old @cache.built and @cache.last_built == trace)
+    }
+  }
+
+  // A locked trace is never evicted: only a write to its own bytes removes it.
+  claim every trace: Trace {
+    if is_locked(@config, trace[0].address) and is_untouched(trace, old self, @backend.completed) {
+      @cache.has(trace)
     }
   }
 
