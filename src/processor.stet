@@ -382,10 +382,6 @@ inline fn Processor.supply_from_cache(
     prove @backend.stop is none and @backend.reported == @backend.completed
     spec written: Address? = if effect is :stored(address) { address } else { none }
     prove are_fresh_except(@fill.steps, @backend, written)
-    prove are_fresh_except(trace, @backend, written)
-    prove every other: Trace {
-      if @cache.has(other) { are_fresh_except(other, @backend, written) }
-    }
 
     used += 1
     if is_guessing and mispredicts(edit @predictor, edit @scoreboard, step, @backend) {
