@@ -57,3 +57,60 @@ These aren't counted as bugs.
               bne  r3, r0, again
               sb   r1, patch + 2(r0)
               jmp  again
+
+## 2027-01-09, at 41f08ff
+A second look at the same code, where the review above didn't go. One more bug, also of speed. No wrong answer or panic was found. Bug 1 and questions 1 to 4 are still open.
+
+### What was tried
+- The tickets' promises that old output stays the same. 2,000 random programs, with random sizes, printed the same under `run` and `log --cycles` as builds from before prediction (05c6222) and before locks (16f29e8). A lock at 0x8000, far from their code, added only its line to the report. The 16 given cases pass.
+- Those programs against an encoder written for this review. They had sums, numbers at their limits, labels such as `r1` and `halt`, code inside comments, tabs, CR LF and byte order marks. 6,000 damaged copies each ran, or gave one line of error and exit code 1.
+- `assemble` into devices, named pipes, a dangling link, another source and an appended standard output, and 60 at once onto a file that was being run.
+- Sources in UTF-16 or with CR alone, odd file names, options given twice, and 2^63 - 1 for every option that has no upper limit.
+- The time of the samples under 24 mixes of sizes and predictors, and of writes to code once the cache is full of other traces.
+
+### Bug 2: in a full cache of a few hundred sets, a program that rewrites its code takes minutes
+This script writes far.asm. That program fills the cache with branchy code, and then patches a routine a million times. The routine is about 800 bytes from its caller.
+
+    {
+      printf 'li r8, 1\nlw r9, factor(r0)\nli r1, 1000\nwarm:\n'
+      for i in $(seq 500); do
+        printf 'mul r8, r8, r9\nblt r8, r0, s%s\naddi r4, r4, 1\ns%s: addi r8, r8, 12345\n' $i $i
+      done
+      echo '
+             addi r1, r1, -1
+             bne  r1, r0, warm
+             lw   r2, turns(r0)
+      again: li   r1, 4
+      inner: call patch
+             addi r1, r1, -1
+             bne  r1, r0, inner
+             sb   r2, patch + 2(r0)
+             addi r2, r2, -1
+             bne  r2, r0, again
+             halt
+      factor: .word 1103515245
+      turns: .word 1000000'
+      yes '.word 0' | head -n 200
+      printf 'patch: addi r3, r3, 0\nret\n'
+    } > far.asm
+
+**Input:** `tmp/main run far.asm --sets 512 --ways 32 --width 64 --branches 16`
+
+**Right answer:** a report within seconds. The program completes 25,752,585 instructions, and its writes remove only a few traces each. NOTES.md excuses thousands of sets or ways, and README.md warns of very long traces and the most sets. These sizes are none of those, and a user would reach them by trying larger and larger caches. Unlike bug 1, this needs no long trace, so check a fix against both.
+
+**What it did:** it printed its report after 192 s.
+
+| `--sets`, `--ways`, `--width`, `--branches` | far.asm | Without the 200 `.word 0` | With the `sb` going to `0xf000(r0)` |
+|-|-|-|-|
+| 64, 4, 16, 3 (the defaults) | 0.7 s | 0.7 s | 0.4 s |
+| 512, 4, 16, 3 | 4.4 s | 0.7 s | 0.4 s |
+| 512, 8, 32, 8 | 26 s | 1.1 s | 0.4 s |
+| 512, 16, 64, 16 | 91 s | 4.4 s | 0.5 s |
+| 512, 32, 64, 16 | 192 s | 8.6 s | 0.5 s |
+
+### For the owner to decide
+These aren't counted as bugs.
+
+5. **Should `assemble` refuse an output whose name ends in `.asm`?** It protects only the source that it's reading. `assemble a.asm -o b.asm` replaced the source in b.asm with bytes, and exited 0. That's also what `assemble -o *.asm` does in a folder of two sources. `run` then refuses the result, since it takes that name for assembly. I'd refuse it.
+6. **Should a source whose lines end in CR alone assemble to nothing?** NOTES.md says that a comment goes on past a CR, so a file that starts with a comment is all comment. With programs/sort.asm converted that way, `assemble` replaced the old output with 0 bytes, and exited 0 without a word. Such files are rare.
+7. **Should the stars go by the figures as they're printed?** They go by the unrounded ones, so the table can seem to contradict its legend, that no other rule is as good in both gain and duplicates. `run programs/sort.asm` stars `full`, at 1.51x and 119.2 duplicates, beside `half`, at 1.51x and 91.1. `run programs/fibonacci.asm --predictor static` stars `blocks`, at 0.94x and 1.0, beside `calls`, at 1.00x and 1.0. I'd keep the stars, and say so in README.md.
