@@ -49,6 +49,19 @@ test "assemble with its two files swapped leaves the source alone" with scenario
   })
 }
 
+test "assemble doesn't replace another source" with scenarios {
+  with_tool(() => {
+    write_file("a.asm", "li r1, 1\nout r1\nhalt\n")
+    write_file("b.asm", "li r2, 2\nout r2\nhalt\n")
+    expect run_command(each("assemble a.asm -o b.asm", "assemble -o a.asm b.asm"))
+      == failure(2, "--out can't end in .asm, which is for assembly")
+    expect run_command("log a.asm")
+      == CommandResult { stdout: "0x0000  li r1, 1\n0x0004  out r1  ; 1\n0x0008  halt\n" }
+    expect run_command("log b.asm")
+      == CommandResult { stdout: "0x0000  li r2, 2\n0x0004  out r2  ; 2\n0x0008  halt\n" }
+  })
+}
+
 test "a program that can't be loaded is refused" with scenarios {
   with_tool(() => {
     write_file("typo.asm", "halt\njmp nowhere\n")
