@@ -50,6 +50,15 @@ claim before io.save(_, bytes) {
   any assembler.assemble(_) returned program { program.image == bytes }
 }
 
+// It's never saved under a name that's for assembly, and no file is changed in any other way.
+claim before io.save(path, _) {
+  any cli.File.path(file) returned named {
+    identical(named, path) and not file.text().ends_with(".asm")
+  }
+}
+
+claim never uses files except [files.read, io.save]
+
 fn load_assembly(file: cli.File) -> Program {
   assembler.assemble(io.read(file.path()).utf8_lossy()) catch AssemblyError(e) {
     fail Failure {

@@ -62,6 +62,28 @@ test "assemble doesn't replace another source" with scenarios {
   })
 }
 
+test "assemble refuses just the outputs that run would take for assembly" with scenarios {
+  with_tool(() => {
+    out = each("p.asm", ".asm", "./p.bin.asm", "p.ASM", "p.asm.bin", "p.asmx", "pasm")
+    write_file(out, "halt")
+    is_assembly = run_command("run {out}").exit_code == 0
+    expect (run_command("assemble countdown.asm -o {out}").exit_code == 2) == is_assembly
+    expect (scenarios.read_file(out) == "halt") == is_assembly
+  })
+}
+
+test "an output that's named as assembly is refused, whatever the source" with scenarios {
+  with_tool(() => {
+    write_file("typo.asm", "jmp nowhere")
+    source = each("countdown.asm", "typo.asm", "missing.asm")
+    out = each("new.asm", "missing/new.asm", "typo.asm")
+    before = read_file_bytes(out)
+    expect run_command("assemble {source} --out {out}")
+      == failure(2, "--out can't end in .asm, which is for assembly")
+    expect read_file_bytes(out) == before
+  })
+}
+
 test "a program that can't be loaded is refused" with scenarios {
   with_tool(() => {
     write_file("typo.asm", "halt\njmp nowhere\n")
