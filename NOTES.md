@@ -10,7 +10,7 @@
 4. The cache never has more traces, or longer ones, than I configured.
 5. The report's counts are true: each completed instruction is counted once, and the copies that it reports are the copies that the cache held.
 6. No program, however damaged, crashes the emulator. A bad instruction stops the machine with a message.
-7. `assemble` saves nothing unless my source assembles, and never saves over that source.
+7. `assemble` saves nothing unless my source assembles, and never saves over that source, or under a name that ends in `.asm`.
 8. A guess depends only on what ran before it, so the same guesses are wrong with the cache on or off, under every rule and size.
 9. Each wrong guess ends its cycle and costs the penalty exactly once. Nothing else loses a cycle.
 10. A locked trace is never evicted to make room for another.

@@ -68,8 +68,10 @@ fn load_assembly(file: cli.File) -> Program {
   }
 }
 
+fn is_named_as_assembly(file: cli.File) -> Bool { file.text().ends_with(".asm") }
+
 fn load(file: cli.File) -> Program {
-  if file.text().ends_with(".asm") { return load_assembly(file) }
+  if is_named_as_assembly(file) { return load_assembly(file) }
 
   bytes = io.read(
     file.path(),
@@ -121,6 +123,13 @@ fn fail_if_faulted(processor: Processor) {
 }
 
 fn save_bytes(file: cli.File, options: AssembleOptions) {
+  if is_named_as_assembly(options.out) {
+    fail Failure {
+      exit_code: exit_bad_usage,
+      message: "--out can't end in .asm, which is for assembly",
+    }
+  }
+
   program = load_assembly(file)
   if io.is_same_file(file.path(), options.out.path()) {
     fail Failure { exit_code: exit_bad_usage, message: "--out would overwrite the program" }

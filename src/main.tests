@@ -26,8 +26,19 @@ test "assemble saves a program's bytes" with scenarios {
     expect run_command("assemble countdown.asm -o countdown.bin") == CommandResult {}
     expect read_file_bytes("countdown.bin")
       == [0x0b, 1, 3, 0, 0x02, 1, 0, 0, 0x0c, 0x11, 0xff, 0xff, 0x15, 1, 4, 0, 0x01, 0, 0, 0]
+  })
+}
+
+test "assemble never saves over the source that it reads" with scenarios {
+  with_tool(() => {
     expect run_command("assemble countdown.asm -o ./countdown.asm")
+      == failure(2, "--out can't end in .asm, which is for assembly")
+    expect scenarios.read_file("countdown.asm") == countdown
+
+    write_file("countdown.s", countdown)
+    expect run_command("assemble countdown.s -o ./countdown.s")
       == failure(2, "--out would overwrite the program")
+    expect scenarios.read_file("countdown.s") == countdown
   })
 }
 
@@ -44,8 +55,12 @@ test "assemble takes assembly, whatever the file's name" with scenarios {
 test "assemble with its two files swapped leaves the source alone" with scenarios {
   with_tool(() => {
     expect run_command("assemble countdown.asm -o countdown.bin") == CommandResult {}
-    expect run_command("assemble countdown.bin -o countdown.asm").exit_code == 1
+    expect run_command("assemble countdown.bin -o countdown.asm").exit_code == 2
     expect scenarios.read_file("countdown.asm") == countdown
+
+    write_file("countdown.s", countdown)
+    expect run_command("assemble countdown.bin -o countdown.s").exit_code == 1
+    expect scenarios.read_file("countdown.s") == countdown
   })
 }
 
