@@ -123,6 +123,36 @@ test "bytes that aren't UTF-8 are a mistake in the program, except in a comment"
   })
 }
 
+test "a comment ends with its line, even at a CR alone" with scenarios {
+  with_tool(() => {
+    write_file(
+      "p.asm",
+      "; counts down\r\rli r1, 2 ; from two\ragain: out r1\r\naddi r1, r1, -1\n"
+        + "bne r1, r0, again ; to one\rhalt\r",
+    )
+    expected = """
+      0x0000  li r1, 2
+      0x0004  out r1  ; 2
+      0x0008  addi r1, r1, -1
+      0x000c  bne r1, r0, 0x0004
+      0x0004  out r1  ; 1
+      0x0008  addi r1, r1, -1
+      0x000c  bne r1, r0, 0x0004
+      0x0010  halt
+
+      """
+    expect run_command("log p.asm") == CommandResult { stdout: expected }
+  })
+}
+
+test "an error's line number counts lines that end in a CR alone" with scenarios {
+  with_tool(() => {
+    write_file("p.asm", "; one\rli r1, 1\r\n\rnope r1\nhalt\n")
+    expect run_command("assemble p.asm -o p.bin")
+      == failure(1, "p.asm:4: 'nope' isn't an instruction")
+  })
+}
+
 test "log lists each completed instruction, with what it printed" with scenarios {
   with_tool(() => {
     expected = """
