@@ -48,3 +48,34 @@ test "a program may fill memory, but no more" {
   expect assemble(full).image.size == 65536
   expect complaint(full + "halt") == "4097: the program doesn't fit in 64 KiB of memory"
 }
+
+table Ending | text: Str {
+  lf         | "\n"
+  cr_lf      | "\r\n"
+  cr         | "\r"
+}
+
+data Line { value: u8?, has_comment: Bool, ending: Ending }
+
+test "no statement is lost and every line is counted, however the lines end" (
+  lines: List<Line>,
+  has_byte_order_mark: Bool,
+) {
+  var source = "", values = List<u32>()
+  if has_byte_order_mark { source.add("\u{feff}") }
+  for line in lines {
+    if line.value is some(value) {
+      source.add(".word {value}")
+      values.push(value)
+    }
+
+    if line.has_comment { source.add(" ; halt") }
+
+    // An empty line between a CR and an LF can't be written, since those are one ending.
+    if source.ends_with("\r") and line.ending is :lf { source.add(" ") }
+    source.add(line.ending.text)
+  }
+
+  expect assemble(source).image.chunks(4).map(word => word.load_le32(0)) == values
+  expect complaint(source + "nop") == "{lines.size + 1}: 'nop' isn't an instruction"
+}
