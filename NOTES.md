@@ -30,5 +30,5 @@
 - An address for `--lock` has no sign, and can't be a label or a sum. Its `0x` is in lower case, and its digits may be in either. A bad one is refused even if the cache is off.
 - If no instruction completed, the report says only that, and doesn't list the locks.
 - `log` writes its numbers without commas, as in `cycle 1002: miss, then 1000 lost`.
-- A line of assembly ends at LF or CR LF, so a comment goes on past a CR alone. A comment may have bytes that aren't UTF-8.
+- A comment in assembly may have bytes that aren't UTF-8.
 - In assembly, only a decimal number may have a minus sign, and there's no subtraction: write `end + -4`.

@@ -22,7 +22,9 @@ const word_directive = ".word"
 const blank = ascii_set(" \t")
 
 pub fn assemble(source: Str) -> Program {
-  (statements, labels) = parse(source)
+  // A line may also end at a CR alone, which `lines` doesn't allow for.
+  with_lf_endings = source.replace("\r\n", "\n").replace("\r", "\n")
+  (statements, labels) = parse(with_lf_endings)
   var bytes = List<u8>()
   for statement in statements {
     encode(statement, labels, edit bytes) catch e {
