@@ -1,5 +1,8 @@
 import ./assembler
 import ./config { Config, Prediction }
+import ./guess_model { Choices }
+import ./reference
+import ./rules { Rule }
 
 fn counts(cycles: Int, average_duplicates: Int) -> Counts {
   Counts { hits: cycles, duplicates: cycles * average_duplicates }
@@ -40,4 +43,28 @@ test "a rule that another one beats gets no star" {
   results =
     comparison.compare(image, Config { limit: 40 }, Prediction {}, [:loops, :blocks], _ => {})
   expect results.trials.map(trial => speed_row(trial, results)[0]) == ["loops *", "blocks"]
+}
+
+// What a reader sees in a rule's row. The figures are in units of their last digit.
+data Seen { has_star: Bool, gain: Int, duplicates: Int }
+
+fn read_row(row: Str) -> Seen {
+  cells = row.replace("*", "").replace(".", "").replace("x", "")
+  figure = cells.words().list().map(word => word.to_int())
+  (some(gain), some(duplicates)) = (figure[2], figure[7]) else panic("the row lacks a figure")
+  Seen { has_star: row.contains("*"), gain, duplicates }
+}
+
+test "the stars agree with the legend, going only by what the table prints" (
+  seed: u64,
+  choices: Choices,
+) {
+  (image, config) = (reference.random_program(seed), Config { limit: 3000 })
+  table_text = speed_table(comparison.compare(image, config, choices.settings(), Rule.all, _ => {}))
+  rows = table_text.lines()[2..2 + Rule.all.size].map(read_row)
+  for row in rows {
+    as_good = rows.filter(other => other.gain >= row.gain and other.duplicates <= row.duplicates)
+    expect row.has_star
+      == as_good.all(other => other.gain == row.gain and other.duplicates == row.duplicates)
+  }
 }
