@@ -74,7 +74,7 @@ fn speed_table(comparison: Comparison) -> Text {
   uncached = comparison.uncached.counts
   var rows: List<List<Text>> = [
     speed_columns,
-    ["off", per_cycle(uncached), gain(uncached, uncached)],
+    ["off", per_cycle(uncached), "{Merit(uncached, uncached).gain}x"],
   ]
   for trial in comparison.trials { rows.push(speed_row(trial, comparison)) }
 
@@ -84,16 +84,18 @@ fn speed_table(comparison: Comparison) -> Text {
 
 fn speed_row(trial: Trial, comparison: Comparison) -> List<Text> {
   Processor { counts, cache, .. } = trial.processor
-  is_beaten = comparison.trials.any(other => beats(other.processor.counts, counts))
+  uncached = comparison.uncached.counts
+  merit = Merit(counts, uncached)
+  is_beaten = comparison.trials.any(other => Merit(other.processor.counts, uncached).beats(merit))
   [
     if is_beaten { "{trial.rule.name}" } else { "{trial.rule.name} *" },
     per_cycle(counts),
-    gain(counts, comparison.uncached.counts),
+    "{merit.gain}x",
     percent(counts.hits, counts.cycles()),
     percent(counts.partial_hits, counts.cycles()),
     percent(counts.misses, counts.cycles()),
     ratio(counts.held, counts.cycles()).to_fixed(1),
-    ratio(counts.duplicates, counts.cycles()).to_fixed(1),
+    "{merit.duplicates}",
     if counts.held == 0 { "-" } else { percent(counts.duplicates, counts.held) },
     cache.built.with_commas(),
     cache.evicted.with_commas(),
@@ -101,14 +103,27 @@ fn speed_row(trial: Trial, comparison: Comparison) -> List<Text> {
   ]
 }
 
-// Whether `first` is no worse in cycles or in average duplicates, and better in one of them.
-fn beats(first: Counts, second: Counts) -> Bool {
-  (first_cycles, second_cycles) = (first.elapsed(), second.elapsed())
-  first_waste = i128(first.duplicates) * second.cycles()
-  second_waste = i128(second.duplicates) * first.cycles()
-  first_cycles <= second_cycles
-    and first_waste <= second_waste
-    and (first_cycles < second_cycles or first_waste < second_waste)
+type Gain = Decimal(2)
+type Duplicates = Decimal(1)
+
+// The two figures that the stars go by, as they're printed.
+type Merit { gain: Gain, duplicates: Duplicates }
+
+fn Merit.new(counts: Counts, uncached: Counts) -> Merit {
+  Merit {
+    gain: rounded<Gain>(ratio(uncached.elapsed(), counts.elapsed())),
+    duplicates: rounded<Duplicates>(ratio(counts.duplicates, counts.cycles())),
+  }
+}
+
+// Whether it's as good as the other in both figures, and better in one.
+fn Merit.beats(self, other: Merit) -> Bool {
+  @gain >= other.gain and @duplicates <= other.duplicates and self != other
+}
+
+// This goes through `to_fixed`, so that it rounds just as the report's other figures do.
+fn rounded<D: Decimal>(figure: F64) -> D {
+  D.read(figure.to_fixed(D.places)) else panic("a run's figures are far below a Decimal's limit")
 }
 
 fn wrong_guesses_table(scoreboard: Scoreboard, labels: Map<Text, Int>, top: Positive) -> Text {
@@ -128,10 +143,6 @@ fn wrong_guesses_table(scoreboard: Scoreboard, labels: Map<Text, Int>, top: Posi
 }
 
 fn per_cycle(counts: Counts) -> Text { ratio(counts.instructions, counts.elapsed()).to_fixed(2) }
-
-fn gain(counts: Counts, uncached: Counts) -> Text {
-  "{ratio(uncached.elapsed(), counts.elapsed()).to_fixed(2)}x"
-}
 
 fn percent(part: Int, whole: Int) -> Text { "{(100.0 * ratio(part, whole)).to_fixed(1)}%" }
 

@@ -8,6 +8,11 @@ fn counts(cycles: Int, average_duplicates: Int) -> Counts {
   Counts { hits: cycles, duplicates: cycles * average_duplicates }
 }
 
+fn beats(first: Counts, second: Counts) -> Bool {
+  uncached = counts(1000, 0)
+  Merit(first, uncached).beats(Merit(second, uncached))
+}
+
 test "a rule beats another if it's no worse in either way, and they don't tie" {
   expect beats(counts(10, 5), counts(11, 5))
   expect beats(counts(10, 4), counts(10, 5))
@@ -23,6 +28,18 @@ test "lost cycles count against speed, and don't thin out the duplicates" {
 
   // Averaged over the lost cycles too, the first would have fewer duplicates.
   expect not beats(Counts { ..counts(10, 6), lost: 100 }, Counts { ..counts(20, 5), lost: 100 })
+}
+
+test "a difference counts just if it shows in print" {
+  // The gains are 1.004, 1 and 1.005.
+  expect not beats(counts(996, 5), counts(1000, 5))
+  expect beats(counts(1000, 4), counts(996, 5))
+  expect beats(counts(995, 5), counts(996, 5))
+
+  // The averages are 5, 5.04 and 5.06.
+  expect not beats(counts(100, 5), Counts { hits: 100, duplicates: 504 })
+  expect beats(Counts { hits: 100, duplicates: 504 }, counts(101, 5))
+  expect beats(Counts { hits: 100, duplicates: 504 }, Counts { hits: 100, duplicates: 506 })
 }
 
 fn line_for(source: Str, penalty: config.Penalty) -> Text {
