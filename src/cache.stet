@@ -2,7 +2,8 @@
 // different paths.
 import ./census { Census, copies_in }
 import ./config { Positive, SetCount }
-import ./isa { Address, Step }
+import ./directory { Directory }
+import ./isa { Address, Step, memory_words }
 
 must only panic explicitly
 
@@ -10,15 +11,19 @@ must only panic explicitly
 // address of the step after it, which also works for a return or a computed jump.
 pub type Trace = List<Step> where it.size > 0
 
+// The serial number is how many traces were built before this one.
+pub data Stored { serial: Int, trace: Trace }
+
 // Where a trace is. It's only good until the cache next changes.
 pub data Place { set: Size, way: Size }
 
 pub type Cache {
   // Each set is in order of use, with the most recent first.
-  pub readonly sets: List<List<Trace>>,
+  pub readonly sets: List<List<Stored>>,
   pub readonly ways: Positive,
   pub readonly locked: Set<Address>,  // A trace that starts at one of these is never evicted.
   pub readonly census: Census = Census(),
+  directory: Directory? = none,  // It's only kept while the program writes to cached code.
   pub readonly built: Int = 0,
   pub readonly evicted: Int = 0,
   pub readonly overwritten: Int = 0,
@@ -30,7 +35,7 @@ pub type Cache {
 
   // Each trace is in the set where it will be looked for.
   claim every set, traces in @sets {
-    every trace in traces { @set_for(trace[0].address) == set }
+    every stored in traces { @set_for(stored.trace[0].address) == set }
   }
 
   // It never grows.
@@ -49,12 +54,14 @@ pub type Cache {
   // Each trace that was built is still here, or was counted when it went.
   claim @built == @sets.sum(traces => traces.size) + @evicted + @overwritten
 
-spec fn copies_in_set(traces: [Trace], address: Address) -> Int {
-  traces.sum(trace => copies_in(trace, address))
+spec fn copies_in_set(traces: [Stored], address: Address) -> Int {
+  traces.sum(stored => copies_in(stored.trace, address))
 }
 
 pub spec fn Cache.has(self, trace: Trace) -> Bool {
-  any traces in @sets { traces.has(trace) }
+  any traces in @sets {
+    any stored in traces { stored.trace == trace }
+  }
 }
 
 pub spec fn contains(steps: [Step], address: Address) -> Bool {
@@ -83,7 +90,7 @@ pub spec fn Cache.is_filled(self, place: Place) -> Bool {
 pub fn Cache.trace(self, place: Place) -> [Step] {
   proved require @is_filled(place)
 
-  @sets[place.set][place.way]
+  @sets[place.set][place.way].trace
 }
 
 // Whether any trace contains the word at this address.
@@ -103,7 +110,7 @@ pub fn Cache.find(self, start: Address) -> Place? {
   claim (result is none) == @has_none_from(start)
 
   set = @set_for(start)
-  Place { set, way: try @sets[set].find_where(trace => trace[0].address == start) }
+  Place { set, way: try @sets[set].find_where(stored => stored.trace[0].address == start) }
 }
 
 // The real path followed a trace for `used` steps, and then left it for `next`. This finds a trace
@@ -115,9 +122,9 @@ pub fn Cache.find_other_path(self, place: Place, used: Size, next: Address) -> P
   }
 
   traces = @sets[place.set]
-  path = traces[place.way][..used]
+  path = traces[place.way].trace[..used]
   for way in place.way + 1..traces.size {
-    other = traces[way]
+    other = traces[way].trace
     if other.size > used and other[used].address == next and is_same_path(other[..used], path) {
       return Place { set: place.set, way }
     }
@@ -157,7 +164,7 @@ pub fn Cache.insert(edit self, take trace: Trace) {
   }
 
   spec rivals = (old @sets)[(old self).set_for((old trace)[0].address)]
-  claim if rivals.size == @ways and (every rival in rivals { @is_locked(rival) }) {
+  claim if rivals.size == @ways and (every rival in rivals { @is_locked(rival.trace) }) {
     identical(self, old self)
   } else {
     @has(old trace)
@@ -166,41 +173,55 @@ pub fn Cache.insert(edit self, take trace: Trace) {
       and @has_made_room(old self, rivals)
   }
 
-  edit traces = @sets[@set_for(trace[0].address)]
-  if traces.size == @ways {
-    way = traces.find_last_where(other => not @locked.has(other[0].address)) else return
-    @last_evicted = proof_only(traces[way])
-    @census.remove(traces.remove(way))
+  set = @set_for(trace[0].address)
+  if @sets[set].size == @ways {
+    way = @sets[set].find_last_where(other => not @locked.has(other.trace[0].address)) else return
+    evicted = @sets[set].remove(way)
+    @last_evicted = proof_only(evicted.trace)
+    @census.remove(evicted.trace)
+    if edit @directory is some(directory) { directory.remove(evicted.serial) }
     @evicted += 1
   }
 
   @last_built = proof_only(trace)
   @census.add(trace)
-  traces.insert(0, trace)
+  if edit @directory is some(directory) {
+    directory.add(@built, set, trace)
+    if is_worn_out(directory, @census.held) { @directory = none }
+  }
+
+  @sets[set].insert(0, Stored { serial: @built, trace })
   @built += 1
+}
+
+// A directory slows the storing of traces, and fills up with those that have gone. So it's dropped
+// once that has cost a few times as much as it would to make another, if a write needs one.
+fn is_worn_out(directory: Directory, held: Int) -> Bool {
+  directory.steps_added / 4 - 4 * memory_words > held
 }
 
 spec fn Cache.is_locked(self, trace: Trace) -> Bool { @locked.has(trace[0].address) }
 
-spec fn Cache.is_last_unlocked(self, traces: [Trace], way: Int) -> Bool {
-  not @is_locked(traces[way]) and every later in way + 1..traces.size { @is_locked(traces[later]) }
+spec fn Cache.is_last_unlocked(self, traces: [Stored], way: Int) -> Bool {
+  not @is_locked(traces[way].trace)
+    and every later in way + 1..traces.size { @is_locked(traces[later].trace) }
 }
 
 // Whether the last of these traces that isn't locked has been evicted, if they filled a set, and no
 // other has gone.
-spec fn Cache.has_made_room(self, before: Cache, rivals: [Trace]) -> Bool {
+spec fn Cache.has_made_room(self, before: Cache, rivals: [Stored]) -> Bool {
   is_full = rivals.size == @ways
   @evicted == before.evicted + Int(is_full)
-    and (not is_full
-      or any way, rival in rivals { @last_evicted == rival and @is_last_unlocked(rivals, way) })
+    and (not is_full or any way, rival in rivals {
+      @last_evicted == rival.trace and @is_last_unlocked(rivals, way)
+    })
     and every trace: Trace {
       if before.has(trace) { @has(trace) or (is_full and @last_evicted == trace) }
     }
 }
 
-// Removes every trace that contains the word at this address. Such a trace usually starts nearby,
-// so the search works outward from the address's own set, until the census has no copy left.
-// A locked trace goes too, or it would supply an instruction that's no longer in memory.
+// Removes every trace that contains the word at this address. A locked trace goes too, or it would
+// supply an instruction that's no longer in memory.
 pub fn Cache.invalidate(edit self, address: Address) {
   claim every trace: Trace {
     @has(trace) == ((old self).has(trace) and not contains(trace, address))
@@ -208,60 +229,32 @@ pub fn Cache.invalidate(edit self, address: Address) {
 
   claim terminates
 
-  home = @set_for(address)
-  for turn in 0..@sets.size {
-    invariant @sets.size == old @sets.size and @has_lost_only(old self, address)
-    invariant every set, traces in @sets {
-      if turn_of(set, home, @sets.size) < turn { are_without(traces, address) }
-    }
+  if not @holds(address) { return }
 
-    if not @holds(address) { return }
-    @invalidate_in(set_to_search(turn, home, @sets.size), address)
+  var directory = @directory.take() else @make_directory()
+  for at in reverse 0..directory.holders_of(address).size {
+    @overwrite(directory.holders_of(address)[at], edit directory)
   }
+
+  directory.clear(address)
+  @directory = directory
 }
 
-// The search tries the sets at offsets 0, -1, 1, -2, 2 and so on, and wraps at the ends.
-fn set_to_search(turn: Size, home: Size, sets: Size) -> Size {
-  require turn < sets and home < sets
-  claim result < sets
-  claim every set in 0..sets { (turn_of(set, home, sets) == turn) == (set == result) }
-
-  ahead = if turn % 2 == 0 { turn / 2 } else { sets - 1 - turn / 2 }
-  if home + ahead < sets { home + ahead } else { home + ahead - sets }
-}
-
-// The turn at which the search reaches a set.
-spec fn turn_of(set: Int, home: Int, sets: Int) -> Int {
-  claim if 0 <= set < sets and 0 <= home < sets { 0 <= result < sets }
-
-  ahead = if set >= home { set - home } else { set - home + sets }
-  min(2 * ahead, 2 * (sets - ahead) - 1)
-}
-
-spec fn are_without(traces: [Trace], address: Address) -> Bool {
-  every trace in traces { not contains(trace, address) }
-}
-
-// Whether the only change since `before` is that some traces that contain the address have gone.
-spec fn Cache.has_lost_only(self, before: Cache, address: Address) -> Bool {
-  every trace: Trace {
-    if @has(trace) { before.has(trace) } else { not before.has(trace) or contains(trace, address) }
+fn Cache.make_directory(self) -> Directory {
+  var directory = Directory()
+  for set, traces in @sets {
+    for stored in reverse traces { directory.add(stored.serial, set, stored.trace) }
   }
+
+  directory
 }
 
-fn Cache.invalidate_in(edit self, set: Size, address: Address) {
-  require set < @sets.size
-  claim @has_lost_only(old self, address)
-  claim are_without(@sets[set], address)
-  claim every other, traces in @sets { other == set or traces == (old @sets)[other] }
-
-  for way in reverse 0..@sets[set].size {
-    invariant @sets.size == old @sets.size and way <= @sets[set].size
-    invariant every later in way..@sets[set].size { not contains(@sets[set][later], address) }
-
-    if @sets[set][way].any(step => step.address == address) {
-      @census.remove(@sets[set].remove(way))
-      @overwritten += 1
-    }
-  }
+// Does nothing if the trace has already gone.
+fn Cache.overwrite(edit self, serial: Int, edit directory: Directory) {
+  set = directory.set_of(serial) else return
+  way = @sets[set].find_where(stored => stored.serial == serial)
+    else panic("the directory has each trace's set")
+  @census.remove(@sets[set].remove(way).trace)
+  directory.remove(serial)
+  @overwritten += 1
 }

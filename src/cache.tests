@@ -16,7 +16,7 @@ fn cache_with(
 }
 
 fn Cache.paths(self) -> List<List<Address>> {
-  @sets.flat_map(traces => traces.map(trace => trace.map(step => step.address)))
+  @sets.flat_map(traces => traces.map(stored => stored.trace.map(step => step.address)))
 }
 
 test "a trace is found only by its first address" {
@@ -93,4 +93,33 @@ test "a write reaches the sets at both ends of the largest cache, and the furthe
   var cache = cache_with(16384, 1, [[each(places), written], [8]])
   cache.invalidate(written)
   expect cache.paths() == [[8]]
+}
+
+test "a write passes over traces that were evicted or overwritten since the last one" {
+  var cache = cache_with(1, 3, [[0, 100], [4, 100, 104], [8, 104]])
+  cache.invalidate(0)
+  cache.invalidate(4)
+  for start in [12, 16, 20] { cache.insert(trace_of([u16(start), 100])) }
+  cache.insert(trace_of([24, 104]))
+  expect cache.paths() == [[24, 104], [20, 100], [16, 100]]
+
+  cache.invalidate(104)
+  expect cache.paths() == [[20, 100], [16, 100]]
+  expect cache.overwritten == 3 and cache.evicted == 2
+}
+
+test "the directory is only kept while code is written, and a later write makes another" {
+  var cache = cache_with(2, 1, [[0, 100], [4, 104]])
+  cache.invalidate(200)
+  expect cache.directory is none
+
+  cache.invalidate(100)
+  expect cache.directory is not none
+
+  for _ in 0..300 { cache.insert(trace_of(List.filled(1000, 8))) }
+  expect cache.directory is none
+
+  cache.insert(trace_of([16, 104]))
+  cache.invalidate(104)
+  expect cache.paths().is_empty() and cache.overwritten == 3
 }

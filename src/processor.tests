@@ -250,9 +250,10 @@ test "a trace may run from the last word of memory into the first" {
 fn checked_traces(cache: Cache, sets: [Int], config: Config) -> List<List<Int>> {
   var paths = List<List<Int>>()
   for set in sets {
-    for trace in cache.sets[set] {
+    traces = cache.sets[set].map(stored => stored.trace)
+    for trace in traces {
       // No room goes to a trace that another one makes useless, or that a cycle couldn't supply.
-      expect cache.sets[set].count(other => other.first_items(trace.size) == trace) == 1
+      expect traces.count(other => other.first_items(trace.size) == trace) == 1
       expect trace.size <= config.width
       expect trace.count(step => step.instruction.is_branch()) <= config.branches
       paths.push(trace.map(step => Int(step.address)))
