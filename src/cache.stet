@@ -14,11 +14,12 @@ pub type Trace = List<Step> where it.size > 0
 // The serial number is how many traces were built before this one.
 pub data Stored { serial: Int, trace: Trace }
 
-// Where a trace is. It's only good until the cache next changes.
-pub data Place { set: Size, way: Size }
+// Where a trace is, and how many traces from the same address were used less recently. It's only
+// good until the cache next changes.
+pub data Place { set: Size, way: Size, alternatives: Int }
 
 pub type Cache {
-  // Each set is in order of use, with the most recent first.
+  // Each set is in order of use, with the most recent last, where it's cheapest to add and remove.
   pub readonly sets: List<List<Stored>>,
   pub readonly ways: Positive,
   pub readonly locked: Set<Address>,  // A trace that starts at one of these is never evicted.
@@ -49,6 +50,10 @@ pub type Cache {
     @census.copies_of(address) == @sets.sum(traces => copies_in_set(traces, address))
   }
 
+  claim every address: Address {
+    @census.traces_from(address) == @sets.sum(traces => starts_in_set(traces, address))
+  }
+
   claim every method { @census.has_peaks_since(old @census) }
 
   // Each trace that was built is still here, or was counted when it went.
@@ -56,6 +61,10 @@ pub type Cache {
 
 spec fn copies_in_set(traces: [Stored], address: Address) -> Int {
   traces.sum(stored => copies_in(stored.trace, address))
+}
+
+spec fn starts_in_set(traces: [Stored], address: Address) -> Int {
+  traces.count(stored => stored.trace[0].address == address)
 }
 
 pub spec fn Cache.has(self, trace: Trace) -> Bool {
@@ -109,24 +118,33 @@ pub fn Cache.find(self, start: Address) -> Place? {
   claim if result is some(found) { @is_filled(found) and @trace(found)[0].address == start }
   claim (result is none) == @has_none_from(start)
 
+  count = @census.traces_from(start)
+  if count == 0 { return none }
+
   set = @set_for(start)
-  Place { set, way: try @sets[set].find_where(stored => stored.trace[0].address == start) }
+  way = try @sets[set].find_last_where(stored => stored.trace[0].address == start)
+  Place { set, way, alternatives: count - 1 }
 }
 
 // The real path followed a trace for `used` steps, and then left it for `next`. This finds a trace
-// that goes the same way. Those before `place` in the set have already been ruled out.
+// that goes the same way. Those after `place` in the set have already been ruled out.
 pub fn Cache.find_other_path(self, place: Place, used: Size, next: Address) -> Place? {
-  proved require @is_filled(place) and used <= @trace(place).size
+  proved require @is_filled(place) and 0 < used <= @trace(place).size
   claim if result is some(found) {
     @is_filled(found) and @trace(found).size > used and @trace(found)[used].address == next
   }
 
   traces = @sets[place.set]
   path = traces[place.way].trace[..used]
-  for way in place.way + 1..traces.size {
+  var alternatives = place.alternatives
+  for way in reverse 0..place.way {
+    if alternatives <= 0 { break }
     other = traces[way].trace
+    if other[0].address != path[0].address { continue }
+
+    alternatives -= 1
     if other.size > used and other[used].address == next and is_same_path(other[..used], path) {
-      return Place { set: place.set, way }
+      return Place { set: place.set, way, alternatives }
     }
   }
 
@@ -148,7 +166,7 @@ pub fn Cache.mark_used(edit self, place: Place) {
   claim every trace: Trace { @has(trace) == (old self).has(trace) }
 
   edit traces = @sets[place.set]
-  for way in reverse 0..place.way { traces.swap(way, way + 1) }
+  for way in place.way + 1..traces.size { traces.swap(way - 1, way) }
 }
 
 // If the trace's set is full, it replaces the least recently used one that isn't locked. If they're
@@ -175,7 +193,7 @@ pub fn Cache.insert(edit self, take trace: Trace) {
 
   set = @set_for(trace[0].address)
   if @sets[set].size == @ways {
-    way = @sets[set].find_last_where(other => not @locked.has(other.trace[0].address)) else return
+    way = @sets[set].find_where(other => not @locked.has(other.trace[0].address)) else return
     evicted = @sets[set].remove(way)
     @last_evicted = proof_only(evicted.trace)
     @census.remove(evicted.trace)
@@ -190,7 +208,7 @@ pub fn Cache.insert(edit self, take trace: Trace) {
     if is_worn_out(directory, @census.held) { @directory = none }
   }
 
-  @sets[set].insert(0, Stored { serial: @built, trace })
+  @sets[set].push(Stored { serial: @built, trace })
   @built += 1
 }
 
@@ -202,18 +220,18 @@ fn is_worn_out(directory: Directory, held: Int) -> Bool {
 
 spec fn Cache.is_locked(self, trace: Trace) -> Bool { @locked.has(trace[0].address) }
 
-spec fn Cache.is_last_unlocked(self, traces: [Stored], way: Int) -> Bool {
+spec fn Cache.is_first_unlocked(self, traces: [Stored], way: Int) -> Bool {
   not @is_locked(traces[way].trace)
-    and every later in way + 1..traces.size { @is_locked(traces[later].trace) }
+    and every earlier in 0..way { @is_locked(traces[earlier].trace) }
 }
 
-// Whether the last of these traces that isn't locked has been evicted, if they filled a set, and no
-// other has gone.
+// Whether the first of these traces that isn't locked has been evicted, if they filled a set, and
+// no other has gone.
 spec fn Cache.has_made_room(self, before: Cache, rivals: [Stored]) -> Bool {
   is_full = rivals.size == @ways
   @evicted == before.evicted + Int(is_full)
     and (not is_full or any way, rival in rivals {
-      @last_evicted == rival.trace and @is_last_unlocked(rivals, way)
+      @last_evicted == rival.trace and @is_first_unlocked(rivals, way)
     })
     and every trace: Trace {
       if before.has(trace) { @has(trace) or (is_full and @last_evicted == trace) }
@@ -243,7 +261,7 @@ pub fn Cache.invalidate(edit self, address: Address) {
 fn Cache.make_directory(self) -> Directory {
   var directory = Directory()
   for set, traces in @sets {
-    for stored in reverse traces { directory.add(stored.serial, set, stored.trace) }
+    for stored in traces { directory.add(stored.serial, set, stored.trace) }
   }
 
   directory
@@ -252,7 +270,7 @@ fn Cache.make_directory(self) -> Directory {
 // Does nothing if the trace has already gone.
 fn Cache.overwrite(edit self, serial: Int, edit directory: Directory) {
   set = directory.set_of(serial) else return
-  way = @sets[set].find_where(stored => stored.serial == serial)
+  way = @sets[set].find_last_where(stored => stored.serial == serial)
     else panic("the directory has each trace's set")
   @census.remove(@sets[set].remove(way).trace)
   directory.remove(serial)

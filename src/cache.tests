@@ -15,27 +15,29 @@ fn cache_with(
   cache
 }
 
+// By set, and then most recent first.
 fn Cache.paths(self) -> List<List<Address>> {
-  @sets.flat_map(traces => traces.map(stored => stored.trace.map(step => step.address)))
+  @sets.flat_map(traces => traces.reversed().map(stored => stored.trace.map(step => step.address)))
 }
 
 test "a trace is found only by its first address" {
   cache = cache_with(2, 2, [[4, 40], [12, 16], [8]])
-  expect cache.find(4) == Place { set: 1, way: 1 }
-  expect cache.find(8) == Place { set: 0, way: 0 }
+  expect cache.find(4) == Place { set: 1, way: 0, alternatives: 0 }
+  expect cache.find(8) == Place { set: 0, way: 0, alternatives: 0 }
   expect cache.find(40) is none
 }
 
 test "another path has to share all the steps that were used" {
   cache = cache_with(1, 5, [[0, 4, 40], [8, 4, 40], [0, 20, 40], [0, 4], [0, 4, 8]])
-  first = Place { set: 0, way: 0 }
-  expect cache.find_other_path(first, 2, 40) == Place { set: 0, way: 4 }
+  first = Place { set: 0, way: 4, alternatives: 3 }
+  expect cache.find(0) == first
+  expect cache.find_other_path(first, 2, 40) == Place { set: 0, way: 0, alternatives: 0 }
   expect cache.find_other_path(first, 2, 44) is none
 }
 
 test "a full set gives up the trace that was used least recently" {
   var cache = cache_with(1, 3, [[0], [4], [8]])
-  cache.mark_used(Place { set: 0, way: 2 })
+  cache.mark_used(Place { set: 0, way: 0, alternatives: 0 })
   cache.insert(trace_of([12]))
   expect cache.paths() == [[12], [0], [8]]
   expect cache.built == 4 and cache.evicted == 1 and not cache.holds(4)

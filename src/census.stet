@@ -1,4 +1,4 @@
-// Counts the copies of each instruction that the cache holds.
+// Counts the copies of each instruction that the cache holds, and the traces that start at it.
 import ./isa { Address, Instruction, Step, memory_words }
 
 // The most copies of one address that were held at once, and the instruction that it had then.
@@ -9,6 +9,7 @@ type Peaks = List<Peak?> where it.size == memory_words
 
 pub type Census {
   copies: Copies = List.filled(memory_words, 0),
+  starts: Copies = List.filled(memory_words, 0),
   peaks: Peaks = List.filled(memory_words, none),
   pub readonly held: Int = 0,        // Every copy of every instruction.
   pub readonly duplicates: Int = 0,  // Those beyond the first at each address.
@@ -37,14 +38,22 @@ pub fn Census.new() -> Census { Census {} }
 
 pub fn Census.copies_of(self, address: Address) -> Int { @copies[address / 4] }
 
+pub fn Census.traces_from(self, start: Address) -> Int { @starts[start / 4] }
+
 // Returns none for an address that was never stored.
 pub fn Census.peak_of(self, address: Address) -> Peak? { @peaks[address / 4] }
 
 pub fn Census.add(edit self, steps: [Step]) {
+  require steps.size > 0
   claim every address: Address {
     @copies_of(address) == (old self).copies_of(address) + copies_in(steps, address)
   }
 
+  claim every address: Address {
+    @traces_from(address) == (old self).traces_from(address) + Int(steps[0].address == address)
+  }
+
+  @starts[steps[0].address / 4] += 1
   for at, step in steps {
     invariant every address: Address {
       @copies_of(address) == (old self).copies_of(address) + copies_in(steps[..at], address)
@@ -62,10 +71,16 @@ pub fn Census.add(edit self, steps: [Step]) {
 }
 
 pub fn Census.remove(edit self, steps: [Step]) {
+  require steps.size > 0
   claim every address: Address {
     @copies_of(address) == (old self).copies_of(address) - copies_in(steps, address)
   }
 
+  claim every address: Address {
+    @traces_from(address) == (old self).traces_from(address) - Int(steps[0].address == address)
+  }
+
+  @starts[steps[0].address / 4] -= 1
   for at, step in steps {
     invariant every address: Address {
       @copies_of(address) == (old self).copies_of(address) - copies_in(steps[..at], address)

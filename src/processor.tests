@@ -250,7 +250,7 @@ test "a trace may run from the last word of memory into the first" {
 fn checked_traces(cache: Cache, sets: [Int], config: Config) -> List<List<Int>> {
   var paths = List<List<Int>>()
   for set in sets {
-    traces = cache.sets[set].map(stored => stored.trace)
+    traces = cache.sets[set].reversed().map(stored => stored.trace)
     for trace in traces {
       // No room goes to a trace that another one makes useless, or that a cycle couldn't supply.
       expect traces.count(other => other.first_items(trace.size) == trace) == 1
