@@ -59,6 +59,45 @@ pub type Cache {
   // Each trace that was built is still here, or was counted when it went.
   claim @built == @sets.sum(traces => traces.size) + @evicted + @overwritten
 
+  claim has_serials_below(@sets, @built)
+  claim if @directory is some(directory) { is_directory_of(directory, @sets, @built) }
+
+// Whether each trace has its own serial number, which is less than `next`.
+spec fn has_serials_below(sets: [List<Stored>], next: Int) -> Bool {
+  every set, traces in sets {
+    every way, stored in traces {
+      stored.serial < next and every other_set, others in sets {
+        every other_way, other in others {
+          if other.serial == stored.serial { other_set == set and other_way == way }
+        }
+      }
+    }
+  }
+}
+
+// Whether it has the set of each trace and of no other, and lists each at just its own words.
+spec fn is_directory_of(directory: Directory, sets: [List<Stored>], next: Int) -> Bool {
+  (every set, traces in sets {
+    every stored in traces { is_listed(directory, stored, set) }
+  })
+    and (every serial: Int {
+      if directory.set_of(serial) is some(set) {
+        set < sets.size and any stored in sets[set] { stored.serial == serial }
+      }
+    })
+    and every address: Address {
+      every serial: Int {
+        if directory.lists(serial, address) { serial < next }
+      }
+    }
+}
+
+spec fn is_listed(directory: Directory, stored: Stored, set: Int) -> Bool {
+  directory.set_of(stored.serial) == set and every address: Address {
+    directory.lists(stored.serial, address) == contains(stored.trace, address)
+  }
+}
+
 spec fn copies_in_set(traces: [Stored], address: Address) -> Int {
   traces.sum(stored => copies_in(stored.trace, address))
 }
@@ -201,6 +240,10 @@ pub fn Cache.insert(edit self, take trace: Trace) {
     @evicted += 1
   }
 
+  // Without this halfway step, the search is long and sometimes fails.
+  prove has_serials_below(@sets, @built)
+    and if @directory is some(directory) { is_directory_of(directory, @sets, @built) }
+
   @last_built = proof_only(trace)
   @census.add(trace)
   if edit @directory is some(directory) {
@@ -250,7 +293,12 @@ pub fn Cache.invalidate(edit self, address: Address) {
   if not @holds(address) { return }
 
   var directory = @directory.take() else @make_directory()
+  spec holders = directory.holders_of(address)
   for at in reverse 0..directory.holders_of(address).size {
+    invariant @directory is none and is_directory_of(directory, @sets, @built)
+    invariant directory.holders_of(address) == holders and @has_lost_only(old self, address)
+    invariant every serial in holders[at..] { directory.set_of(serial) is none }
+
     @overwrite(directory.holders_of(address)[at], edit directory)
   }
 
@@ -258,20 +306,57 @@ pub fn Cache.invalidate(edit self, address: Address) {
   @directory = directory
 }
 
+// Whether the only change since `before` is that some traces that contain the address have gone.
+spec fn Cache.has_lost_only(self, before: Cache, address: Address) -> Bool {
+  every trace: Trace {
+    if @has(trace) { before.has(trace) } else { not before.has(trace) or contains(trace, address) }
+  }
+}
+
 fn Cache.make_directory(self) -> Directory {
+  claim is_directory_of(result, @sets, @built)
+
   var directory = Directory()
   for set, traces in @sets {
-    for stored in traces { directory.add(stored.serial, set, stored.trace) }
+    invariant is_directory_of(directory, @sets[..set], @built)
+    invariant lists_only_stored(directory)
+
+    for way, stored in traces {
+      invariant is_directory_of(directory, @sets[..set] + [traces[..way]], @built)
+      invariant lists_only_stored(directory)
+
+      directory.add(stored.serial, set, stored.trace)
+    }
   }
 
   directory
 }
 
+spec fn lists_only_stored(directory: Directory) -> Bool {
+  every address: Address {
+    every serial: Int {
+      if directory.lists(serial, address) { directory.set_of(serial) is not none }
+    }
+  }
+}
+
 // Does nothing if the trace has already gone.
 fn Cache.overwrite(edit self, serial: Int, edit directory: Directory) {
+  proved require @directory is none and is_directory_of(directory, @sets, @built)
+  claim @directory is none and is_directory_of(directory, @sets, @built)
+  claim every other: Int {
+    directory.set_of(other) == if other == serial { none } else { (old directory).set_of(other) }
+  }
+
+  claim every address: Address {
+    directory.holders_of(address) == (old directory).holders_of(address)
+      and (not directory.lists(serial, address) or @has_lost_only(old self, address))
+  }
+
   set = directory.set_of(serial) else return
-  way = @sets[set].find_last_where(stored => stored.serial == serial)
-    else panic("the directory has each trace's set")
+  found = @sets[set].find_last_where(stored => stored.serial == serial)
+  prove found is not none  // So the panic can't happen.
+  way = found else panic("the directory has each trace's set")
   @census.remove(@sets[set].remove(way).trace)
   directory.remove(serial)
   @overwritten += 1

@@ -11,7 +11,11 @@ pub type Directory {
 
   // A trace that has gone stays in these lists, since it would take a search of each to remove it.
   holders: Holders = List.filled(memory_words, []),
-  pub readonly steps_added: Int = 0,
+  pub readonly steps_added: i128 = 0,
+}
+
+pub spec fn Directory.lists(self, serial: Int, address: Address) -> Bool {
+  @holders[address / 4].has(serial)
 }
 
 pub fn Directory.new() -> Directory { Directory {} }
@@ -23,11 +27,31 @@ pub fn Directory.set_of(self, serial: Int) -> Size? { @sets.get(serial) }
 pub fn Directory.holders_of(self, address: Address) -> [Int] { @holders[address / 4] }
 
 pub fn Directory.add(edit self, serial: Int, set: Size, steps: [Step]) {
+  claim every other: Int {
+    @set_of(other) == if other == serial { set } else { (old self).set_of(other) }
+  }
+
+  claim @has_listed(old self, serial, steps)
+
   @sets[serial] = set
   @steps_added += steps.size
-  for step in steps {
+  for at, step in steps {
+    invariant @has_listed(old self, serial, steps[..at])
+
     edit holders = @holders[step.address / 4]
     if holders.last() != serial { holders.push(serial) }
+  }
+}
+
+// Whether the trace has been listed at just the words of these steps, and no other list has
+// changed.
+pub spec fn Directory.has_listed(self, before: Directory, serial: Int, steps: [Step]) -> Bool {
+  every address: Address {
+    every other: Int {
+      @lists(other, address)
+        == (before.lists(other, address)
+          or (other == serial and any step in steps { step.address == address }))
+    }
   }
 }
 
