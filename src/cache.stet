@@ -295,7 +295,6 @@ pub fn Cache.invalidate(edit self, address: Address) {
   var directory = @directory.take() else @make_directory()
   spec holders = directory.holders_of(address)
   for at in reverse 0..directory.holders_of(address).size {
-    invariant @directory is none and is_directory_of(directory, @sets, @built)
     invariant directory.holders_of(address) == holders and @has_lost_only(old self, address)
     invariant every serial in holders[at..] { directory.set_of(serial) is none }
 

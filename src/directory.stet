@@ -35,9 +35,7 @@ pub fn Directory.add(edit self, serial: Int, set: Size, steps: [Step]) {
 
   @sets[serial] = set
   @steps_added += steps.size
-  for at, step in steps {
-    invariant @has_listed(old self, serial, steps[..at])
-
+  for step in steps {
     edit holders = @holders[step.address / 4]
     if holders.last() != serial { holders.push(serial) }
   }
