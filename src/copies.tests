@@ -48,4 +48,21 @@ test "a rule that never stored an instruction shows no copies of it" {
     """
 }
 
+test "of rules that tie for the most copies of rewritten code, the leftmost gives the instruction" {
+  source = """
+    again: addi r1, r1, 1
+    patch: li   r2, 0
+           andi r3, r1, 7
+           bne  r3, r0, again
+           sb   r1, patch + 2(r0)
+           jmp  again
+    """
+  (image, config) = (assembler.assemble(source).image, Config { branches: 4, limit: 200 })
+  trials = comparison.compare(image, config, Prediction {}, [:half, :calls], _ => {}).trials
+
+  // `calls` had its four copies first, before the code was rewritten.
+  expect copies_table(trials[1..], Map(), 2).contains("li r2, 0")
+  expect copies_table(trials, Map(), 2).lines()[4].words().list().join(" ") == "0x0004 li r2, 8 4 4"
+}
+
 expect table_for("halt", 3) == "No instruction was in the cache more than once.\n"

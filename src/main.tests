@@ -743,6 +743,47 @@ test "a write removes a locked trace, so the new instruction is the one that run
   })
 }
 
+test "run counts a locked trace as overwritten, and locks the next from its address"
+    with scenarios {
+  with_tool(() => {
+    source = """
+             li   r2, 3
+      outer: li   r1, 3
+      inner: addi r3, r3, 1
+             addi r1, r1, -1
+             bne  r1, r0, inner
+             out  r3
+             sb   r2, inner + 2(r0)
+             addi r2, r2, -1
+             bne  r2, r0, outer
+             halt
+      """
+    write_file("p.asm", source)
+    expected = """
+      3
+      12
+      18
+      The program halted after 44 instructions.
+      The cache has 1 set of 1 trace, each of up to 16 instructions and 3 branches.
+      Traces are locked at 0x0008.
+
+      blocks  ends a trace at every branch or jump
+
+      rule      per cycle   gain    hit  partial   miss  held  duplicates  wasted  built  evicted  overwritten
+      off            4.89  1.00x
+      blocks *       3.67  0.75x  25.0%     0.0%  75.0%   3.6         0.0    0.0%      9        5            3
+
+      per cycle: instructions supplied. held, duplicates: instructions in the cache, on average.
+      * No other rule here is as good in both gain and duplicates, and better in one.
+
+      No instruction was in the cache more than once.
+
+      """
+    expect run_command("run p.asm -r blocks --sets 1 --ways 1 --lock 8")
+      == CommandResult { stdout: expected }
+  })
+}
+
 test "run doesn't count a trace that's dropped" with scenarios {
   with_tool(() => {
     write_file("p.asm", three_blocks)
