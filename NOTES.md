@@ -1,8 +1,5 @@
 # Notes
 
-## Open questions
-- Should a locked trace survive a write to its code? The ticket for `--lock` says that it "stays in the cache for the rest of the run", but SPEC.md says that a write removes every trace containing those bytes, and a stale trace would run the wrong instructions. So rules 1 and 3 win: the write removes it, and it counts as overwritten. The address stays locked, so the next trace that's stored from there is locked too.
-
 ## Rules that must always hold
 1. My program completes exactly the same instructions, in the same order, with the cache on or off, and under every predictor.
 2. A trace is used only as far as its branch outcomes agree with the path that my program really takes.
@@ -15,13 +12,15 @@
 9. Each wrong guess ends its cycle and costs the penalty exactly once. Nothing else loses a cycle.
 10. A locked trace is never evicted to make room for another.
 11. Without `--lock`, nothing is locked, no finished trace is dropped for lack of room, and the report doesn't mention locks.
+12. Writing to code isn't slowed by the number or length of the traces that it leaves alone.
 
 ## Other rules
 - Wasted space is every copy of an instruction after the first. The unused room at the end of a short trace isn't counted.
-- Output needn't survive a kill. To a file or a pipe it's buffered, so killing a program that never halts loses its last lines. `--limit` stops one without loss.
-- A cache with thousands of sets or ways needn't be fast.
+- Output needn't survive a kill. To a file or a pipe it's buffered, so an interrupted run may lose all of it. `--limit` stops one without loss.
+- With thousands of ways, using or evicting a trace that hasn't been used for a long time needn't be fast.
+- `--width` has no upper limit.
 - A trace that `--limit` cuts short counts as a partial match.
-- Where code was rewritten, the table of copies shows the instruction that the address had when it first reached its most copies.
+- Where code was rewritten, the table of copies shows the instruction that the address had when it first reached its most copies. If rules tie for the most, it's the leftmost rule's.
 - Of addresses with equally many copies, or equally many wrong guesses, `--top` keeps the lowest.
 - Where code was rewritten, the table of wrong guesses counts every guess at the address, and shows the instruction that it had at its last wrong one.
 - A bad value for a predictor's option is refused even if that predictor wouldn't use it.

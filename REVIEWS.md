@@ -1,4 +1,5 @@
 # Reviews
+Bugs 1 and 2 below are fixed, and the owner has settled questions 1 to 7. README.md and NOTES.md have the rules as they stand.
 
 ## 2027-01-09, at 00e675f
 One bug, of speed. No wrong answer, panic or lost data was found.
