@@ -12,7 +12,7 @@
 9. Each wrong guess ends its cycle and costs the penalty exactly once. Nothing else loses a cycle.
 10. A locked trace is never evicted to make room for another.
 11. Without `--lock`, nothing is locked, no finished trace is dropped for lack of room, and the report doesn't mention locks.
-12. Writing to code isn't slowed by the number or length of the traces that it leaves alone.
+12. Over a run, writes to code aren't slowed by the number or length of the traces that they leave alone.
 
 ## Other rules
 - Wasted space is every copy of an instruction after the first. The unused room at the end of a short trace isn't counted.
