@@ -4,15 +4,9 @@ import ./census { Census, copies_in }
 import ./config { Positive, SetCount }
 import ./directory { Directory }
 import ./isa { Address, Step, memory_words }
+import ./trace { Stored, Trace, contains }
 
 must only panic explicitly
-
-// Decoded instructions, in the order in which they once ran. A branch's outcome is recorded as the
-// address of the step after it, which also works for a return or a computed jump.
-pub type Trace = List<Step> where it.size > 0
-
-// The serial number is how many traces were built before this one.
-pub data Stored { serial: Int, trace: Trace }
 
 // Where a trace is, and how many traces from the same address were used less recently. It's only
 // good until the cache next changes.
@@ -110,10 +104,6 @@ pub spec fn Cache.has(self, trace: Trace) -> Bool {
   any traces in @sets {
     any stored in traces { stored.trace == trace }
   }
-}
-
-pub spec fn contains(steps: [Step], address: Address) -> Bool {
-  any step in steps { step.address == address }
 }
 
 pub fn Cache.new(sets: SetCount, ways: Positive, take locked: Set<Address>) -> Cache {

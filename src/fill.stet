@@ -1,8 +1,8 @@
 // The fill unit builds one trace at a time, out of instructions that have completed.
-import ./cache { Trace, contains }
 import ./config { Config }
 import ./isa { Address, Step, memory_words }
 import ./rules { Rule }
+import ./trace { Trace, contains }
 
 must only panic explicitly
 

@@ -1,7 +1,7 @@
 // Runs a program one fetch cycle at a time, and counts what the fetch unit supplied. The
 // instructions that come from a trace are run as they were stored, without reading memory again.
 import ./backend { Backend }
-import ./cache { Cache, Place, Trace, contains }
+import ./cache { Cache, Place }
 import ./config { Config, Penalty, Prediction }
 import ./counts { Counts, Cycle, Outcome }
 import ./fill { FillUnit, fits_in_trace }
@@ -12,6 +12,7 @@ import ./plain { Completion }
 import ./predictor { Predictor }
 import ./rules { Rule }
 import ./scoreboard { Scoreboard }
+import ./trace { Trace, contains }
 
 must only panic explicitly
 
