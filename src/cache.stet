@@ -2,8 +2,8 @@
 // different paths.
 import ./census { Census, copies_in }
 import ./config { Positive, SetCount }
-import ./directory { Directory }
-import ./isa { Address, Step, memory_words }
+import ./directory { Directory, has_no_holder }
+import ./isa { Address, Step }
 import ./trace { Stored, Trace, contains }
 
 must only panic explicitly
@@ -18,7 +18,7 @@ pub type Cache {
   pub readonly ways: Positive,
   pub readonly locked: Set<Address>,  // A trace that starts at one of these is never evicted.
   pub readonly census: Census = Census(),
-  directory: Directory? = none,  // It's only kept while the program writes to cached code.
+  directory: Directory = Directory(),
   pub readonly built: Int = 0,
   pub readonly evicted: Int = 0,
   pub readonly overwritten: Int = 0,
@@ -53,44 +53,7 @@ pub type Cache {
   // Each trace that was built is still here, or was counted when it went.
   claim @built == @sets.sum(traces => traces.size) + @evicted + @overwritten
 
-  claim has_serials_below(@sets, @built)
-  claim if @directory is some(directory) { is_directory_of(directory, @sets, @built) }
-
-// Whether each trace has its own serial number, which is less than `next`.
-spec fn has_serials_below(sets: [List<Stored>], next: Int) -> Bool {
-  every set, traces in sets {
-    every way, stored in traces {
-      stored.serial < next and every other_set, others in sets {
-        every other_way, other in others {
-          if other.serial == stored.serial { other_set == set and other_way == way }
-        }
-      }
-    }
-  }
-}
-
-// Whether it has the set of each trace and of no other, and lists each at just its own words.
-spec fn is_directory_of(directory: Directory, sets: [List<Stored>], next: Int) -> Bool {
-  (every set, traces in sets {
-    every stored in traces { is_listed(directory, stored, set) }
-  })
-    and (every serial: Int {
-      if directory.set_of(serial) is some(set) {
-        set < sets.size and any stored in sets[set] { stored.serial == serial }
-      }
-    })
-    and every address: Address {
-      every serial: Int {
-        if directory.lists(serial, address) { serial < next }
-      }
-    }
-}
-
-spec fn is_listed(directory: Directory, stored: Stored, set: Int) -> Bool {
-  directory.set_of(stored.serial) == set and every address: Address {
-    directory.lists(stored.serial, address) == contains(stored.trace, address)
-  }
-}
+  claim @directory.describes(@sets, @built)
 
 spec fn copies_in_set(traces: [Stored], address: Address) -> Int {
   traces.sum(stored => copies_in(stored.trace, address))
@@ -223,32 +186,40 @@ pub fn Cache.insert(edit self, take trace: Trace) {
   set = @set_for(trace[0].address)
   if @sets[set].size == @ways {
     way = @sets[set].find_where(other => not @locked.has(other.trace[0].address)) else return
-    evicted = @sets[set].remove(way)
-    @last_evicted = proof_only(evicted.trace)
-    @census.remove(evicted.trace)
-    if edit @directory is some(directory) { directory.remove(evicted.serial) }
-    @evicted += 1
+    @remove(set, way, :evicted)
   }
 
-  // Without this halfway step, the search is long and sometimes fails.
-  prove has_serials_below(@sets, @built)
-    and if @directory is some(directory) { is_directory_of(directory, @sets, @built) }
+  @add(set, trace)
+}
+
+// A trace only enters the cache by `add`, and only leaves by `remove`, so these two keep the sets,
+// the census and the directory in step. They're inline because both may run on nearly every cycle.
+inline fn Cache.add(edit self, set: Size, take trace: Trace) {
+  proved require set == @set_for(trace[0].address) and @sets[set].size < @ways
 
   @last_built = proof_only(trace)
-  @census.add(trace)
-  if edit @directory is some(directory) {
-    directory.add(@built, set, trace)
-    if is_worn_out(directory, @census.held) { @directory = none }
-  }
-
-  @sets[set].push(Stored { serial: @built, trace })
+  stored = Stored { serial: @built, trace }
+  @census.add(stored.trace)
+  @directory.add(stored, set, @census.held)
+  @sets[set].push(stored)
   @built += 1
 }
 
-// A directory slows the storing of traces, and fills up with those that have gone. So it's dropped
-// once that has cost a few times as much as it would to make another, if a write needs one.
-fn is_worn_out(directory: Directory, held: Int) -> Bool {
-  directory.steps_added / 4 - 4 * memory_words > held
+type Removal = evicted | overwritten
+
+inline fn Cache.remove(edit self, set: Size, way: Size, reason: Removal) {
+  proved require set < @sets.size and way < @sets[set].size
+
+  stored = @sets[set].remove(way)
+  @census.remove(stored.trace)
+  @directory.remove(stored.serial)
+  match reason {
+    :evicted => {
+      @evicted += 1
+      @last_evicted = proof_only(stored.trace)
+    }
+    :overwritten => @overwritten += 1
+  }
 }
 
 spec fn Cache.is_locked(self, trace: Trace) -> Bool { @locked.has(trace[0].address) }
@@ -278,21 +249,23 @@ pub fn Cache.invalidate(edit self, address: Address) {
     @has(trace) == ((old self).has(trace) and not contains(trace, address))
   }
 
+  claim @evicted == old @evicted
   claim terminates
 
   if not @holds(address) { return }
 
-  var directory = @directory.take() else @make_directory()
-  spec holders = directory.holders_of(address)
-  for at in reverse 0..directory.holders_of(address).size {
-    invariant directory.holders_of(address) == holders and @has_lost_only(old self, address)
-    invariant every serial in holders[at..] { directory.set_of(serial) is none }
+  @directory.ensure_index(@sets, @built)
+  spec holders = @directory.holders_of(address)
+  for at in reverse 0..@directory.holders_of(address).size {
+    invariant @directory.has_index() and @directory.holders_of(address) == holders
+    invariant @has_lost_only(old self, address)
+    invariant every serial in holders[at..] { @directory.set_of(serial) is none }
 
-    @overwrite(directory.holders_of(address)[at], edit directory)
+    @remove_overwritten(@directory.holders_of(address)[at])
   }
 
-  directory.clear(address)
-  @directory = directory
+  proof has_no_holder(@directory, @sets, @built, address)
+  @directory.clear(address)
 }
 
 // Whether the only change since `before` is that some traces that contain the address have gone.
@@ -302,51 +275,22 @@ spec fn Cache.has_lost_only(self, before: Cache, address: Address) -> Bool {
   }
 }
 
-fn Cache.make_directory(self) -> Directory {
-  claim is_directory_of(result, @sets, @built)
-
-  var directory = Directory()
-  for set, traces in @sets {
-    invariant is_directory_of(directory, @sets[..set], @built)
-    invariant lists_only_stored(directory)
-
-    for way, stored in traces {
-      invariant is_directory_of(directory, @sets[..set] + [traces[..way]], @built)
-      invariant lists_only_stored(directory)
-
-      directory.add(stored.serial, set, stored.trace)
-    }
-  }
-
-  directory
-}
-
-spec fn lists_only_stored(directory: Directory) -> Bool {
-  every address: Address {
-    every serial: Int {
-      if directory.lists(serial, address) { directory.set_of(serial) is not none }
-    }
-  }
-}
-
 // Does nothing if the trace has already gone.
-fn Cache.overwrite(edit self, serial: Int, edit directory: Directory) {
-  proved require @directory is none and is_directory_of(directory, @sets, @built)
-  claim @directory is none and is_directory_of(directory, @sets, @built)
+fn Cache.remove_overwritten(edit self, serial: Int) {
+  proved require @directory.has_index()
+  claim @directory.has_index() and @evicted == old @evicted
   claim every other: Int {
-    directory.set_of(other) == if other == serial { none } else { (old directory).set_of(other) }
+    @directory.set_of(other) == if other == serial { none } else { (old @directory).set_of(other) }
   }
 
   claim every address: Address {
-    directory.holders_of(address) == (old directory).holders_of(address)
-      and (not directory.lists(serial, address) or @has_lost_only(old self, address))
+    @directory.holders_of(address) == (old @directory).holders_of(address)
+      and (not @directory.holders_of(address).has(serial) or @has_lost_only(old self, address))
   }
 
-  set = directory.set_of(serial) else return
+  set = @directory.set_of(serial) else return
   found = @sets[set].find_last_where(stored => stored.serial == serial)
   prove found is not none  // So the panic can't happen.
   way = found else panic("the directory has each trace's set")
-  @census.remove(@sets[set].remove(way).trace)
-  directory.remove(serial)
-  @overwritten += 1
+  @remove(set, way, :overwritten)
 }

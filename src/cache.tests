@@ -89,7 +89,7 @@ test "a write reaches a trace in any set" {
   expect cache.paths().is_empty()
 }
 
-test "a write reaches the sets at both ends of the largest cache, and the furthest from it" {
+test "in the largest cache, a write reaches a trace that starts anywhere, near or far" {
   places: [Address] = [0, 4, 0x7ffc, 0x8000, 0x8004, 0xfffc]
   written = each(places)
   var cache = cache_with(16384, 1, [[each(places), written], [8]])
@@ -110,16 +110,16 @@ test "a write passes over traces that were evicted or overwritten since the last
   expect cache.overwritten == 3 and cache.evicted == 2
 }
 
-test "the directory is only kept while code is written, and a later write makes another" {
+test "the directory's index is only kept while code is written, and a later write makes another" {
   var cache = cache_with(2, 1, [[0, 100], [4, 104]])
   cache.invalidate(200)
-  expect cache.directory is none
+  expect not cache.directory.has_index()
 
   cache.invalidate(100)
-  expect cache.directory is not none
+  expect cache.directory.has_index()
 
   for _ in 0..300 { cache.insert(trace_of(List.filled(1000, 8))) }
-  expect cache.directory is none
+  expect not cache.directory.has_index()
 
   cache.insert(trace_of([16, 104]))
   cache.invalidate(104)
