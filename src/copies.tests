@@ -1,6 +1,7 @@
 import ./assembler
 import ./comparison
 import ./config { Config, Prediction }
+import ./printed { table_rows }
 
 fn table_for(source: Str, top: Positive) -> Text {
   program = assembler.assemble(source)
@@ -62,7 +63,7 @@ test "of rules that tie for the most copies of rewritten code, the leftmost give
 
   // `calls` had its four copies first, before the code was rewritten.
   expect copies_table(trials[1..], Map(), 2).contains("li r2, 0")
-  expect copies_table(trials, Map(), 2).lines()[4].words().list().join(" ") == "0x0004 li r2, 8 4 4"
+  expect table_rows(copies_table(trials, Map(), 2), "Most")[1] == ["0x0004", "li r2, 8", "4", "4"]
 }
 
 expect table_for("halt", 3) == "No instruction was in the cache more than once.\n"

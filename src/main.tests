@@ -1,9 +1,11 @@
 // These tests run the real main on a simulated machine.
 import server/scenarios { CommandResult, read_file_bytes, run_command, write_file }
 import ./config { Lock }
-import ./fetch_model { Model, ModelCycle }
+import ./fetch_model
 import ./guess_model { Choices }
+import ./printed { table_rows }
 import ./reference
+import ./report_model
 
 const countdown = """
         li   r1, 3
@@ -980,69 +982,6 @@ test "a lock may have leading zeros, and hexadecimal digits in either case" with
   })
 }
 
-// The cycles that supplied something, and so are counted.
-fn counted(model: Model) -> List<ModelCycle> { model.cycles.filter(cycle => cycle.supplied > 0) }
-
-fn elapsed(model: Model) -> F64 { F64(counted(model).sum(cycle => 1 + (cycle.lost else 0))) }
-
-// A rule's row of the report as README.md defines it, from "per cycle" on.
-fn expected_figures(model: Model, uncached: Model) -> List<Text> {
-  cycles = counted(model)
-  size = F64(cycles.size)
-  held = F64(cycles.sum(cycle => cycle.held))
-  duplicates = F64(cycles.sum(cycle => cycle.duplicates))
-  var figures: List<Text> = [
-    (F64(cycles.sum(cycle => cycle.supplied)) / elapsed(model)).to_fixed(2),
-    (elapsed(uncached) / elapsed(model)).to_fixed(2) + "x",
-  ]
-  for outcome in ["hit", "partial", "miss"] {
-    figures.push(percent(F64(cycles.count(cycle => cycle.outcome == outcome)) / size))
-  }
-
-  for total in [held, duplicates] { figures.push((total / size).to_fixed(1)) }
-  figures.push(if held == 0.0 { "-" } else { percent(duplicates / held) })
-  for count in [model.built, model.evicted, model.overwritten] { figures.push("{count}") }
-  figures
-}
-
-fn percent(share: F64) -> Text { (100.0 * share).to_fixed(1) + "%" }
-
-fn last_words(line: Str, count: Size) -> List<Text> {
-  line.words().list().last_items(count).map(word => "{word}")
-}
-
-// `wrong_table` is the end of the report, if it lists wrong guesses, and `speeds` is the rest.
-fn expect_guesses(
-  speeds: Str,
-  wrong_table: Str?,
-  path: [reference.Completed],
-  prediction: config.Prediction,
-  top: Size,
-) {
-  var guesses = Map<Int, Int>(), wrong = Map<Int, Int>(), last_wrong = Map<Int, Int>()
-  for at, is_wrong in guess_model.wrong_guesses(path, prediction) {
-    if is_wrong is not none { guesses.increment(path[at].address) }
-    if is_wrong == true {
-      wrong.increment(path[at].address)
-      last_wrong[path[at].address] = path[at].word
-    }
-  }
-
-  total = wrong.values().sum()
-  line = " predictor got {total} of {guesses.values().sum().with_noun("guess", "guesses")} wrong, "
-    + "which lost {(total * prediction.penalty).with_noun("cycle", "cycles")}.\n"
-  expect speeds.contains(line) == (prediction.predictor is not :perfect)
-  expect (wrong_table is none) == (total == 0)
-
-  table_lines = (wrong_table else return).lines()
-  worst = wrong.keys().sorted_by(address => (-wrong[address], address)).first_items(top).sorted()
-  expect table_lines[0].starts_with(", for {worst.size} of {wrong.size} mispredicted instruction")
-  expect table_lines[3..].map(row => row.words().list().join(" ")) == worst.map(address => {
-    instruction = isa.decode(u32(last_wrong[address])) else panic("it completed")
-    "0x{address.hex(4)} {instruction} {guesses[address]} {wrong[address]}"
-  })
-}
-
 type Small = Int where 1 <= it <= 4
 type Width = Int where 1 <= it <= 12
 data Sizes { set_bits: Small, ways: Small, width: Width, branches: Small, top: Width }
@@ -1070,19 +1009,22 @@ test "run prints the slow model's figures for the sizes and predictor that it's 
       + " --counters {prediction.counters} --history {prediction.history}"
       + " --returns {prediction.returns}"
       + starts.map(start => " --lock {start}").join("")
-    printed = run_command("run random {options} --limit 200 --top {top} -r {rule.name}").stdout
-    (speeds, wrong_table) = printed.cut_text("\nMost wrong guesses")
-    expect_guesses(speeds, wrong_table, execution.completed, prediction, top)
+    stdout = run_command("run random {options} --limit 200 --top {top} -r {rule.name}").stdout
 
-    lines = speeds.lines()
-    off = lines.find_where(line => line.starts_with("off ")) else panic("the report has no table")
-    expect last_words(lines[off], 2) == expected_figures(uncached, uncached)[..2]
-    expect last_words(lines[off + 1], 11) == expected_figures(model, uncached)
+    speeds = table_rows(stdout, "rule ")
+    expect speeds[0][0] == "off"
+    expect speeds.map(row => copy row[1..]) == [
+      copy report_model.speed_figures(uncached, uncached)[..2],
+      report_model.speed_figures(model, uncached),
+    ]
 
-    duplicated = model.peaks.entry_list().filter(peak => peak.value > 1)
-    worst = duplicated.sorted_by(peak => (-peak.value, peak.key)).first_items(top)
-    rows = lines.filter(line => line.starts_with("0x"))
-    expect rows.map(row => "{row[..6]} {last_words(row, 1)[0]}")
-      == worst.sorted_by(peak => peak.key).map(peak => "0x{peak.key.hex(4)} {peak.value}")
+    // A program's bytes have no labels, so these rows have no cell for one.
+    expect table_rows(stdout, "Most copies").map(row => (row[0], row[2]))
+      == report_model.most_copies(model, top)
+
+    guesses = report_model.guesses(execution.completed, prediction, top)
+    expect stdout.contains(guesses.line) == (prediction.predictor is not :perfect)
+    expect stdout.contains("Most wrong guesses") == not guesses.rows.is_empty()
+    expect table_rows(stdout, guesses.title) == guesses.rows
   })
 }

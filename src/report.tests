@@ -1,6 +1,7 @@
 import ./assembler
 import ./config { Config, Prediction }
 import ./guess_model { Choices }
+import ./printed { table_rows }
 import ./reference
 import ./rules { Rule }
 
@@ -65,11 +66,12 @@ test "a rule that another one beats gets no star" {
 // What a reader sees in a rule's row. The figures are in units of their last digit.
 data Seen { has_star: Bool, gain: Int, duplicates: Int }
 
-fn read_row(row: Str) -> Seen {
-  cells = row.replace("*", "").replace(".", "").replace("x", "")
-  figure = cells.words().list().map(word => word.to_int())
-  (some(gain), some(duplicates)) = (figure[2], figure[7]) else panic("the row lacks a figure")
-  Seen { has_star: row.contains("*"), gain, duplicates }
+fn seen_in(row: [Text]) -> Seen {
+  Seen { has_star: row[0].ends_with("*"), gain: digits_of(row[2]), duplicates: digits_of(row[7]) }
+}
+
+fn digits_of(figure: Str) -> Int {
+  figure.replace(".", "").trim_suffix("x").to_int() else panic("the cell isn't a figure")
 }
 
 test "the stars agree with the legend, going only by what the table prints" (
@@ -78,7 +80,8 @@ test "the stars agree with the legend, going only by what the table prints" (
 ) {
   (image, config) = (reference.random_program(seed), Config { limit: 3000 })
   table_text = speed_table(comparison.compare(image, config, choices.settings(), Rule.all, _ => {}))
-  rows = table_text.lines()[2..2 + Rule.all.size].map(read_row)
+  rows = table_rows(table_text, "rule ")[1..].map(row => seen_in(row))
+  expect rows.size == Rule.all.size
   for row in rows {
     as_good = rows.filter(other => other.gain >= row.gain and other.duplicates <= row.duplicates)
     expect row.has_star
