@@ -1,11 +1,10 @@
 // These tests run the real main on a simulated machine.
 import server/scenarios { CommandResult, read_file_bytes, run_command, write_file }
-import ./config { Lock }
-import ./fetch_model
 import ./guess_model { Choices }
 import ./printed { table_rows }
 import ./reference
 import ./report_model
+import ./setups { Hardware, Setup }
 
 const countdown = """
         li   r1, 3
@@ -982,34 +981,36 @@ test "a lock may have leading zeros, and hexadecimal digits in either case" with
   })
 }
 
-type Small = Int where 1 <= it <= 4
-type Width = Int where 1 <= it <= 12
-data Sizes { set_bits: Small, ways: Small, width: Width, branches: Small, top: Width }
+// The options that ask for this setup.
+fn options_for(setup: Setup) -> Text {
+  Config { sets, ways, width, branches, locks, limit } = setup.config
+  Prediction { predictor, penalty, counters, history, returns } = setup.prediction
+  var options = "--sets {sets} --ways {ways} --width {width} --branches {branches}"
+    + " --predictor {predictor.name} --penalty {penalty} --counters {counters}"
+    + " --history {history} --returns {returns}"
+  for lock in locks { options.add(" --lock {lock.address}") }
+  if limit is some(most) { options.add(" --limit {most}") }
+  if setup.rule is some(rule) { options.add(" -r {rule.name}") }
+  options
+}
+
+type Top = Int where 1 <= it <= 12
 
 test "run prints the slow model's figures for the sizes and predictor that it's given" (
   seed: u64,
-  sizes: Sizes,
+  hardware: Hardware,
+  top: Top,
   rule: Rule,
   choices: Choices,
   lock_seed: u64?,
 ) with scenarios {
-  Sizes { set_bits, ways, width, branches, top } = sizes
-  image = reference.random_program(seed)
-  execution = reference.execute(image, 200)
-  starts = if lock_seed is some(chosen) { reference.random_starts(execution, chosen) } else { [] }
-  locks = starts.map(start => Lock { address: u16(start) })
-  config = Config { sets: 1 << (set_bits - 1), ways, width, branches, locks }
-  prediction = choices.settings()
-  uncached = fetch_model.simulate_fetch(execution, config, none, prediction)
-  model = fetch_model.simulate_fetch(execution, config, rule, prediction)
+  (image, prediction) = (reference.random_program(seed), choices.settings())
+  unlocked = Setup { image, config: hardware.config(), rule, prediction }
+  setup = if lock_seed is some(chosen) { unlocked.with_random_locks(chosen) } else { unlocked }
+  (model, uncached) = (setup.model(), Setup { ..setup, rule: none }.model())
   with_tool(() => {
     write_file("random", image)
-    options = "--sets {config.sets} --ways {ways} --width {width} --branches {branches}"
-      + " --predictor {prediction.predictor.name} --penalty {prediction.penalty}"
-      + " --counters {prediction.counters} --history {prediction.history}"
-      + " --returns {prediction.returns}"
-      + starts.map(start => " --lock {start}").join("")
-    stdout = run_command("run random {options} --limit 200 --top {top} -r {rule.name}").stdout
+    stdout = run_command("run random {options_for(setup)} --top {top}").stdout
 
     speeds = table_rows(stdout, "rule ")
     expect speeds[0][0] == "off"
@@ -1022,7 +1023,7 @@ test "run prints the slow model's figures for the sizes and predictor that it's 
     expect table_rows(stdout, "Most copies").map(row => (row[0], row[2]))
       == report_model.most_copies(model, top)
 
-    guesses = report_model.guesses(execution.completed, prediction, top)
+    guesses = report_model.guesses(setup.execution().completed, prediction, top)
     expect stdout.contains(guesses.line) == (prediction.predictor is not :perfect)
     expect stdout.contains("Most wrong guesses") == not guesses.rows.is_empty()
     expect table_rows(stdout, guesses.title) == guesses.rows

@@ -3,6 +3,7 @@ import ./config { Lock }
 import ./fetch_model { ModelCycle }
 import ./guess_model { Choices }
 import ./reference
+import ./setups { Hardware }
 
 fn processor_for(source: Str, config: Config) -> Processor {
   Processor(assembler.assemble(source).image, config, none)
@@ -196,15 +197,6 @@ test "a wrong guess neither starts nor ends the building of a trace" {
   source = "again: beq r0, r0, onward\nhalt\nonward: jmp again"
   expect story(source, :loops, Config { limit: 8 }, by_direction)
     == "miss 1 lost 3, miss 1, partial 1 lost 3, miss 1, partial 1 lost 3, hit 1, partial 1 lost 3, hit 1"
-}
-
-// The caches are small, so that traces compete for room.
-data Hardware { set_bits: Small, ways: Small, width: Width, branches: Small }
-type Small = Int where 1 <= it <= 4
-type Width = Int where 1 <= it <= 20
-
-fn Hardware.config(self) -> Config {
-  Config { sets: 1 << (@set_bits - 1), ways: @ways, width: @width, branches: @branches, limit: 300 }
 }
 
 fn expect_same_instructions(
