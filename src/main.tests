@@ -1,4 +1,4 @@
-// These tests run the real main on a simulated machine.
+// The tests in commands/ use these to run the real main on a simulated machine.
 import server/scenarios { CommandResult, read_file_bytes, run_command, write_file }
 import ./guess_model { Choices }
 import ./printed { table_rows }
@@ -6,7 +6,7 @@ import ./reference
 import ./report_model
 import ./setups { Hardware, Setup }
 
-const countdown = """
+pub const countdown = """
         li   r1, 3
   again: out  r1
         addi r1, r1, -1
@@ -14,144 +14,12 @@ const countdown = """
         halt
   """
 
-fn with_tool(scene: fn()) {
+pub fn with_tool(scene: fn()) {
   scenarios.run(main, autostart: false, files: [("countdown.asm", countdown)], scene)
 }
 
-fn failure(exit_code: u8, message: Str) -> CommandResult {
+pub fn failure(exit_code: u8, message: Str) -> CommandResult {
   CommandResult { exit_code, stderr: "tracecache: {message}\n" }
-}
-
-test "assemble saves a program's bytes" with scenarios {
-  with_tool(() => {
-    expect run_command("assemble countdown.asm -o countdown.bin") == CommandResult {}
-    expect read_file_bytes("countdown.bin")
-      == [0x0b, 1, 3, 0, 0x02, 1, 0, 0, 0x0c, 0x11, 0xff, 0xff, 0x15, 1, 4, 0, 0x01, 0, 0, 0]
-  })
-}
-
-test "assemble never saves over the source that it reads" with scenarios {
-  with_tool(() => {
-    expect run_command("assemble countdown.asm -o ./countdown.asm")
-      == failure(2, "--out can't end in .asm, which is for assembly")
-    expect scenarios.read_file("countdown.asm") == countdown
-
-    write_file("countdown.s", countdown)
-    expect run_command("assemble countdown.s -o ./countdown.s")
-      == failure(2, "--out would overwrite the program")
-    expect scenarios.read_file("countdown.s") == countdown
-  })
-}
-
-test "assemble takes assembly, whatever the file's name" with scenarios {
-  with_tool(() => {
-    for name in ["halt.s", "HALT.ASM", "halt"] {
-      write_file(name, "halt")
-      expect run_command("assemble {name} -o {name}.bin") == CommandResult {}
-      expect read_file_bytes("{name}.bin") == [1, 0, 0, 0]
-    }
-  })
-}
-
-test "assemble with its two files swapped leaves the source alone" with scenarios {
-  with_tool(() => {
-    expect run_command("assemble countdown.asm -o countdown.bin") == CommandResult {}
-    expect run_command("assemble countdown.bin -o countdown.asm").exit_code == 2
-    expect scenarios.read_file("countdown.asm") == countdown
-
-    write_file("countdown.s", countdown)
-    expect run_command("assemble countdown.bin -o countdown.s").exit_code == 1
-    expect scenarios.read_file("countdown.s") == countdown
-  })
-}
-
-test "assemble doesn't replace another source" with scenarios {
-  with_tool(() => {
-    write_file("a.asm", "li r1, 1\nout r1\nhalt\n")
-    write_file("b.asm", "li r2, 2\nout r2\nhalt\n")
-    expect run_command(each("assemble a.asm -o b.asm", "assemble -o a.asm b.asm"))
-      == failure(2, "--out can't end in .asm, which is for assembly")
-    expect run_command("log a.asm")
-      == CommandResult { stdout: "0x0000  li r1, 1\n0x0004  out r1  ; 1\n0x0008  halt\n" }
-    expect run_command("log b.asm")
-      == CommandResult { stdout: "0x0000  li r2, 2\n0x0004  out r2  ; 2\n0x0008  halt\n" }
-  })
-}
-
-test "assemble refuses just the outputs that run would take for assembly" with scenarios {
-  with_tool(() => {
-    out = each("p.asm", ".asm", "./p.bin.asm", "p.ASM", "p.asm.bin", "p.asmx", "pasm")
-    write_file(out, "halt")
-    is_assembly = run_command("run {out}").exit_code == 0
-    expect (run_command("assemble countdown.asm -o {out}").exit_code == 2) == is_assembly
-    expect (scenarios.read_file(out) == "halt") == is_assembly
-  })
-}
-
-test "an output that's named as assembly is refused, whatever the source" with scenarios {
-  with_tool(() => {
-    write_file("typo.asm", "jmp nowhere")
-    source = each("countdown.asm", "typo.asm", "missing.asm")
-    out = each("new.asm", "missing/new.asm", "typo.asm")
-    before = read_file_bytes(out)
-    expect run_command("assemble {source} --out {out}")
-      == failure(2, "--out can't end in .asm, which is for assembly")
-    expect read_file_bytes(out) == before
-  })
-}
-
-test "a program that can't be loaded is refused" with scenarios {
-  with_tool(() => {
-    write_file("typo.asm", "halt\njmp nowhere\n")
-    expect run_command("assemble typo.asm -o out")
-      == failure(1, "typo.asm:2: the label 'nowhere' isn't defined")
-
-    write_file("large.bin", List.filled(65537, u8(1)))
-    expect run_command("run large.bin")
-      == failure(1, "large.bin: the program doesn't fit in 64 KiB of memory")
-    expect run_command("assemble missing -o out") == failure(2, `"missing": no such file or folder`)
-    expect read_file_bytes("out") is none
-  })
-}
-
-test "bytes that aren't UTF-8 are a mistake in the program, except in a comment" with scenarios {
-  with_tool(() => {
-    write_file("latin.asm", concat(["halt\ncaf", [0xe9], ": halt"]))
-    expect run_command("log latin.asm") == failure(1, "latin.asm:2: 'caf\u{fffd}' can't be a label")
-
-    write_file("latin.asm", concat(["halt ; caf", [0xe9]]))
-    expect run_command("log latin.asm") == CommandResult { stdout: "0x0000  halt\n" }
-  })
-}
-
-test "a comment ends with its line, even at a CR alone" with scenarios {
-  with_tool(() => {
-    write_file(
-      "p.asm",
-      "; counts down\r\rli r1, 2 ; from two\ragain: out r1\r\naddi r1, r1, -1\n"
-        + "bne r1, r0, again ; to one\rhalt\r",
-    )
-    expected = """
-      0x0000  li r1, 2
-      0x0004  out r1  ; 2
-      0x0008  addi r1, r1, -1
-      0x000c  bne r1, r0, 0x0004
-      0x0004  out r1  ; 1
-      0x0008  addi r1, r1, -1
-      0x000c  bne r1, r0, 0x0004
-      0x0010  halt
-
-      """
-    expect run_command("log p.asm") == CommandResult { stdout: expected }
-  })
-}
-
-test "an error's line number counts lines that end in a CR alone" with scenarios {
-  with_tool(() => {
-    write_file("p.asm", "; one\rli r1, 1\r\n\rnope r1\nhalt\n")
-    expect run_command("assemble p.asm -o p.bin")
-      == failure(1, "p.asm:4: 'nope' isn't an instruction")
-  })
 }
 
 test "log lists each completed instruction, with what it printed" with scenarios {
