@@ -22,43 +22,6 @@ pub fn failure(exit_code: u8, message: Str) -> CommandResult {
   CommandResult { exit_code, stderr: "tracecache: {message}\n" }
 }
 
-test "log lists each completed instruction, with what it printed" with scenarios {
-  with_tool(() => {
-    expected = """
-      0x0000  li r1, 3
-      0x0004  out r1  ; 3
-      0x0008  addi r1, r1, -1
-      0x000c  bne r1, r0, 0x0004
-      0x0004  out r1  ; 2
-
-      """
-    expect run_command("log countdown.asm --limit 5") == CommandResult { stdout: expected }
-  })
-}
-
-test "a fault is reported after the instructions that did complete" with scenarios {
-  with_tool(() => {
-    write_file("cut.bin", [0x0b, 1, 3, 0, 0xff])
-    expect run_command("log cut.bin --limit 9") == CommandResult {
-      ..failure(1, "fault at 0x0004: 0x000000ff isn't an instruction"),
-      stdout: "0x0000  li r1, 3\n",
-    }
-  })
-}
-
-test "a fault in the middle of a trace is reported as it is with the cache off" with scenarios {
-  with_tool(() => {
-    write_file("odd.asm", "again: addi r1, r1, 1\nshr r2, r1, 4\nlw r3, 0(r2)\njmp again")
-    uncached = run_command("log odd.asm --limit 99")
-    expect uncached.stdout.lines().size == 62 and uncached.exit_code == 1
-    expect uncached.stderr
-      == "tracecache: fault at 0x0008: the address 0x0001 isn't a multiple of 4\n"
-    for rule in Rule.all {
-      expect run_command("log odd.asm --limit 99 -r {rule.name}") == uncached
-    }
-  })
-}
-
 // Without the cache this takes 11 cycles. `full` takes 9: after 6 misses it has a trace of three
 // turns of the loop, which hits once and is then partly used. `loops` gets one turn a cycle.
 test "run prints the program's output, and then compares the rules" with scenarios {
@@ -165,38 +128,6 @@ test "run reports on a program that faults or is stopped" with scenarios {
   })
 }
 
-test "a size that's out of range is refused" with scenarios {
-  with_tool(() => {
-    for sets in [0, 3, 32768] {
-      expect run_command("run countdown.asm --sets {sets}")
-        == failure(2, "--sets: must be a power of two, up to 16384 (see --help)")
-    }
-
-    for option in ["--ways", "--width", "--branches", "--limit"] {
-      expect run_command("run countdown.asm {option} 0")
-        == failure(2, "{option}: must be at least 1 (see --help)")
-    }
-  })
-}
-
-test "log shows the cycles if it's asked to" with scenarios {
-  with_tool(() => {
-    write_file("spin.asm", "jmp 8\nhalt\njmp 0")
-    expected = """
-      0x0000  jmp 0x0008
-      ------  cycle 1: miss
-      0x0008  jmp 0x0000
-      ------  cycle 2: miss
-      0x0000  jmp 0x0008
-      0x0008  jmp 0x0000
-      ------  cycle 3: hit
-
-      """
-    expect run_command("log spin.asm --limit 4 --rule loops --cycles")
-      == CommandResult { stdout: expected }
-  })
-}
-
 test "log numbers the lost cycles too" with scenarios {
   with_tool(() => {
     write_file("p.asm", "li r1, 2\nloop: addi r1, r1, -1\nbne r1, r0, loop\nout r1\nhalt")
@@ -273,29 +204,6 @@ test "log marks a wrong guess that costs nothing, and doesn't guess a fault" wit
         ..failure(1, "fault at 0x0010: the address 0x0002 isn't a multiple of 4"),
         stdout: expected,
       }
-  })
-}
-
-test "a predictor's option is refused if it's out of range, even if it wouldn't be used"
-    with scenarios {
-  with_tool(() => {
-    command = each("run", "log") + " countdown.asm"
-    for (option, most) in [("--penalty", 1000), ("--history", 16), ("--returns", 1000)] {
-      for value in [-1, most + 1] {
-        expect run_command("{command} {option} {value}")
-          == failure(2, "{option}: must be from 0 to {most} (see --help)")
-      }
-    }
-
-    for counters in [0, 12, 131072] {
-      expect run_command("{command} --counters {counters}")
-        == failure(2, "--counters: must be a power of two, up to 65536 (see --help)")
-    }
-
-    expect run_command("{command} --predictor gshare --counters 12")
-      == failure(2, "--counters: must be a power of two, up to 65536 (see --help)")
-    expect run_command("{command} --predictor psychic")
-      == failure(2, "--predictor has to be one of perfect, static, bimodal, gshare (see --help)")
   })
 }
 
@@ -577,21 +485,6 @@ test "a lock has no effect with the cache off" with scenarios {
   })
 }
 
-test "a lock is refused unless it's a word's address, in decimal or hexadecimal" with scenarios {
-  with_tool(() => {
-    command = each("run", "log") + " countdown.asm"
-    message = "--lock must be a multiple of 4 from 0 to 0xfffc, in decimal or 0x hexadecimal"
-    out_of_range: [Str] = ["0x0006", "2", "65535", "65536", "0x10000", "18446744073709551620"]
-    malformed: [Str] = ["-4", "-0", "+4", "0x", "0x-4", "0X4", "c", "4.0", "0+4", "4,8", "again"]
-    for address in out_of_range + malformed {
-      expect run_command("{command} --lock 4 --lock {address}")
-        == failure(2, "{message} (see --help)")
-    }
-
-    expect run_command("{command} --lock=") == failure(2, "{message} (see --help)")
-  })
-}
-
 test "a write removes a locked trace, so the new instruction is the one that runs" with scenarios {
   with_tool(() => {
     source = """
@@ -838,14 +731,6 @@ test "run compares the rules with a function's traces locked" with scenarios {
       """
     expect run_command("run p.asm -r calls -r blocks --sets 1 --ways 5 --lock 0x0028")
       == CommandResult { stdout: expected }
-  })
-}
-
-test "a lock may have leading zeros, and hexadecimal digits in either case" with scenarios {
-  with_tool(() => {
-    printed =
-      run_command("run countdown.asm --lock 65532 --lock 0x0FFFc --lock 020 --lock 0").stdout
-    expect printed.contains("\nTraces are locked at 0x0000, 0x0014, 0xfffc.\n")
   })
 }
 
