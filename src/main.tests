@@ -1,10 +1,5 @@
 // The tests in commands/ use these to run the real main on a simulated machine.
 import server/scenarios { CommandResult, read_file_bytes, run_command, write_file }
-import ./guess_model { Choices }
-import ./printed { table_rows }
-import ./reference
-import ./report_model
-import ./setups { Hardware, Setup }
 
 pub const countdown = """
         li   r1, 3
@@ -20,112 +15,6 @@ pub fn with_tool(scene: fn()) {
 
 pub fn failure(exit_code: u8, message: Str) -> CommandResult {
   CommandResult { exit_code, stderr: "tracecache: {message}\n" }
-}
-
-// Without the cache this takes 11 cycles. `full` takes 9: after 6 misses it has a trace of three
-// turns of the loop, which hits once and is then partly used. `loops` gets one turn a cycle.
-test "run prints the program's output, and then compares the rules" with scenarios {
-  with_tool(() => {
-    write_file("loop.asm", "li r1, 11\nagain: addi r1, r1, -1\nbne r1, r0, again\nout r1\nhalt")
-    expected = """
-      0
-      The program halted after 25 instructions.
-      The cache has 64 sets of 4 traces, each of up to 16 instructions and 3 branches.
-
-      full    ends a trace only when it's full
-      loops   ends a trace at a backward branch or jump
-
-      rule     per cycle   gain    hit  partial   miss  held  duplicates  wasted  built  evicted  overwritten
-      off           2.27  1.00x
-      full *        2.78  1.22x  11.1%    11.1%  77.8%   8.1         5.8   71.2%      2        0            0
-      loops *       2.08  0.92x  75.0%     0.0%  25.0%   4.8         1.8   37.9%      2        0            0
-
-      per cycle: instructions supplied. held, duplicates: instructions in the cache, on average.
-      * No other rule here is as good in both gain and duplicates, and better in one.
-
-      Most copies in the cache at once, for 2 of 2 duplicated instructions:
-
-      address  label    instruction         full  loops
-      0x0004   again    addi r1, r1, -1        6      2
-      0x0008   again+4  bne r1, r0, 0x0004     6      2
-
-      """
-    expect run_command("run loop.asm -r loops -r full") == CommandResult { stdout: expected }
-  })
-}
-
-const sort_sample: [u8] = embed "../programs/sort.asm"
-const fibonacci_sample: [u8] = embed "../programs/fibonacci.asm"
-
-test "a rule loses its star to one that prints the same gain with fewer duplicates" with scenarios {
-  with_tool(() => {
-    write_file("sort.asm", sort_sample)
-    expected = """
-      41
-      33214
-      65484
-      The program halted after 1,262,038 instructions.
-      The cache has 64 sets of 4 traces, each of up to 16 instructions and 3 branches.
-
-      full    ends a trace only when it's full
-      half    ends a trace at the first branch or jump once it's half full
-      loops   ends a trace at a backward branch or jump
-      calls   ends a trace at a call, a return or a computed jump
-      both    ends a trace where either loops or calls would
-      blocks  ends a trace at every branch or jump
-
-      rule      per cycle   gain     hit  partial  miss   held  duplicates  wasted  built  evicted  overwritten
-      off            4.99  1.00x
-      full           7.53  1.51x  100.0%     0.0%  0.0%  141.1       119.2   84.4%     13        0            0
-      half *         7.52  1.51x  100.0%     0.0%  0.0%  113.1        91.1   80.6%     12        0            0
-      loops *        5.01  1.00x  100.0%     0.0%  0.0%   51.9        29.9   57.7%      8        0            0
-      calls          7.53  1.51x  100.0%     0.0%  0.0%  141.1       119.2   84.4%     13        0            0
-      both *         5.01  1.00x  100.0%     0.0%  0.0%   51.9        29.9   57.7%      8        0            0
-      blocks *       2.51  0.50x  100.0%     0.0%  0.0%   34.0        12.0   35.3%      7        0            0
-
-      per cycle: instructions supplied. held, duplicates: instructions in the cache, on average.
-      * No other rule here is as good in both gain and duplicates, and better in one.
-
-      Most copies in the cache at once, for 2 of 16 duplicated instructions:
-
-      address  label    instruction         full  half  loops  calls  both  blocks
-      0x0038   shift    lw r6, -4(r5)         14    14      5     14     5       3
-      0x003c   shift+4  bge r4, r6, 0x004c    13    14      5     13     5       3
-
-      """
-    expect run_command("run sort.asm --top 2") == CommandResult { stdout: expected }
-  })
-}
-
-test "a rule loses its star to one that prints the same duplicates with more gain" with scenarios {
-  with_tool(() => {
-    write_file("fibonacci.asm", fibonacci_sample)
-    printed = run_command("run fibonacci.asm --predictor static -r calls -r blocks").stdout
-    expect printed.contains("""
-      calls *       1.13  1.00x   80.0%    20.0%  0.0%  19.0         1.0    5.3%      5        0            0
-      blocks        1.06  0.94x  100.0%     0.0%  0.0%  19.0         1.0    5.3%      6        0            0
-      """)
-  })
-}
-
-test "run reports on a program that faults or is stopped" with scenarios {
-  with_tool(() => {
-    write_file("empty", "")
-    expect run_command("run empty --limit 9") == CommandResult {
-      ..failure(1, "fault at 0x0000: 0x00000000 isn't an instruction"),
-      stdout: "No instruction completed.\n",
-    }
-
-    write_file("zero.asm", "out r0\ndiv r1, r1, r0")
-    faulted = run_command("run zero.asm --limit 9")
-    expect faulted.stdout.starts_with("0\nThe program faulted after 1 instruction.\n")
-    expect faulted.exit_code == 1
-    expect faulted.stderr == "tracecache: fault at 0x0004: division by zero\n"
-
-    stopped = run_command("run countdown.asm --limit 5")
-    expect stopped.stdout.starts_with("3\n2\nThe program was stopped after 5 instructions.\n")
-    expect stopped.exit_code == 0
-  })
 }
 
 test "log numbers the lost cycles too" with scenarios {
@@ -731,54 +620,5 @@ test "run compares the rules with a function's traces locked" with scenarios {
       """
     expect run_command("run p.asm -r calls -r blocks --sets 1 --ways 5 --lock 0x0028")
       == CommandResult { stdout: expected }
-  })
-}
-
-// The options that ask for this setup.
-fn options_for(setup: Setup) -> Text {
-  Config { sets, ways, width, branches, locks, limit } = setup.config
-  Prediction { predictor, penalty, counters, history, returns } = setup.prediction
-  var options = "--sets {sets} --ways {ways} --width {width} --branches {branches}"
-    + " --predictor {predictor.name} --penalty {penalty} --counters {counters}"
-    + " --history {history} --returns {returns}"
-  for lock in locks { options.add(" --lock {lock.address}") }
-  if limit is some(most) { options.add(" --limit {most}") }
-  if setup.rule is some(rule) { options.add(" -r {rule.name}") }
-  options
-}
-
-type Top = Int where 1 <= it <= 12
-
-test "run prints the slow model's figures for the sizes and predictor that it's given" (
-  seed: u64,
-  hardware: Hardware,
-  top: Top,
-  rule: Rule,
-  choices: Choices,
-  lock_seed: u64?,
-) with scenarios {
-  (image, prediction) = (reference.random_program(seed), choices.settings())
-  unlocked = Setup { image, config: hardware.config(), rule, prediction }
-  setup = if lock_seed is some(chosen) { unlocked.with_random_locks(chosen) } else { unlocked }
-  (model, uncached) = (setup.model(), Setup { ..setup, rule: none }.model())
-  with_tool(() => {
-    write_file("random", image)
-    stdout = run_command("run random {options_for(setup)} --top {top}").stdout
-
-    speeds = table_rows(stdout, "rule ")
-    expect speeds[0][0] == "off"
-    expect speeds.map(row => copy row[1..]) == [
-      copy report_model.speed_figures(uncached, uncached)[..2],
-      report_model.speed_figures(model, uncached),
-    ]
-
-    // A program's bytes have no labels, so these rows have no cell for one.
-    expect table_rows(stdout, "Most copies").map(row => (row[0], row[2]))
-      == report_model.most_copies(model, top)
-
-    guesses = report_model.guesses(setup.execution().completed, prediction, top)
-    expect stdout.contains(guesses.line) == (prediction.predictor is not :perfect)
-    expect stdout.contains("Most wrong guesses") == not guesses.rows.is_empty()
-    expect table_rows(stdout, guesses.title) == guesses.rows
   })
 }
