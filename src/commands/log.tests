@@ -57,3 +57,60 @@ test "log shows the cycles if it's asked to" with scenarios {
       == CommandResult { stdout: expected }
   })
 }
+
+test "log shows a trace that a fault cuts short as partly used" with scenarios {
+  with_tool(() => {
+    write_file("p.asm", "li r1, 4\nagain: addi r1, r1, -1\nrem r2, r1, r1\njmp again")
+    expected = """
+      0x0000  li r1, 4
+      0x0004  addi r1, r1, -1
+      0x0008  rem r2, r1, r1
+      0x000c  jmp 0x0004
+      ------  cycle 1: miss
+      0x0004  addi r1, r1, -1
+      0x0008  rem r2, r1, r1
+      0x000c  jmp 0x0004
+      ------  cycle 2: miss
+      0x0004  addi r1, r1, -1
+      0x0008  rem r2, r1, r1
+      0x000c  jmp 0x0004
+      ------  cycle 3: hit
+      0x0004  addi r1, r1, -1
+      ------  cycle 4: partial
+
+      """
+    expect run_command("log p.asm -r both --cycles")
+      == CommandResult { ..failure(1, "fault at 0x0008: division by zero"), stdout: expected }
+  })
+}
+
+test "log shows a trace that the limit cuts short as partly used" with scenarios {
+  with_tool(() => {
+    write_file("p.asm", "again: addi r1, r1, 1\nout r1\njmp again")
+    expected = """
+      0x0000  addi r1, r1, 1
+      0x0004  out r1  ; 1
+      0x0008  jmp 0x0000
+      ------  cycle 1: miss
+      0x0000  addi r1, r1, 1
+      0x0004  out r1  ; 2
+      0x0008  jmp 0x0000
+      ------  cycle 2: miss
+      0x0000  addi r1, r1, 1
+      0x0004  out r1  ; 3
+      0x0008  jmp 0x0000
+      0x0000  addi r1, r1, 1
+      0x0004  out r1  ; 4
+      0x0008  jmp 0x0000
+      ------  cycle 3: hit
+      0x0000  addi r1, r1, 1
+      0x0004  out r1  ; 5
+      0x0008  jmp 0x0000
+      0x0000  addi r1, r1, 1
+      ------  cycle 4: partial
+
+      """
+    expect run_command("log p.asm -r half --cycles --width 8 --limit 16")
+      == CommandResult { stdout: expected }
+  })
+}

@@ -8,6 +8,7 @@ import /src/reference
 import /src/report_model
 import /src/rules { Rule }
 import /src/setups { Hardware, Setup }
+import ./layout { Report }
 
 // Without the cache this takes 11 cycles. `full` takes 9: after 6 misses it has a trace of three
 // turns of the loop, which hits once and is then partly used. `loops` gets one turn a cycle.
@@ -58,6 +59,51 @@ test "run reports on a program that faults or is stopped" with scenarios {
     stopped = run_command("run countdown.asm --limit 5")
     expect stopped.stdout.starts_with("3\n2\nThe program was stopped after 5 instructions.\n")
     expect stopped.exit_code == 0
+  })
+}
+
+test "if no instruction completed, run says only that, and lists no locks" with scenarios {
+  with_tool(() => {
+    write_file("p.asm", ".word 0x101")
+    expect run_command("run p.asm --lock 0") == CommandResult {
+      ..failure(1, "fault at 0x0000: 0x00000101 isn't an instruction"),
+      stdout: "No instruction completed.\n",
+    }
+  })
+}
+
+test "run counts overwritten traces, and lists rewritten code as the leftmost rule had it"
+    with scenarios {
+  with_tool(() => {
+    source = """
+      again: addi r1, r1, 1
+      patch: li r2, 0
+             andi r3, r1, 7
+             bne r3, r0, again
+             sb r1, patch + 2(r0)
+             jmp again
+      """
+    write_file("p.asm", source)
+    expected = Report {
+      ending: "was stopped after 200 instructions",
+      longest: "16 instructions and 4 branches",
+      speeds: """
+        rule     per cycle   gain    hit  partial   miss  held  duplicates  wasted  built  evicted  overwritten
+        off           4.17  1.00x
+        half          4.76  1.14x  28.6%     7.1%  64.3%   9.3         5.6   60.2%     11        0            9
+        calls *       4.76  1.14x   7.1%     0.0%  92.9%   7.2         4.8   66.4%      6        0            5
+        """,
+      tables: """
+        Most copies in the cache at once, for 2 of 4 duplicated instructions:
+
+        address  label  instruction     half  calls
+        0x0000   again  addi r1, r1, 1     4      4
+        0x0004   patch  li r2, 8           4      4
+        """,
+    }
+
+    expect run_command("run p.asm -r half -r calls --branches 4 --limit 200 --top 2")
+      == expected.printed()
   })
 }
 
