@@ -5,56 +5,6 @@ import ./guess_model { Choices }
 import ./reference
 import ./setups { Hardware }
 
-fn processor_for(source: Str, config: Config) -> Processor {
-  Processor(assembler.assemble(source).image, config, none)
-}
-
-// How many instructions each cycle supplied.
-fn supply(source: Str, config: Config = Config {}) -> List<Int> {
-  var processor = processor_for(source, config), sizes = List<Int>()
-  while processor.backend.stop is none {
-    sizes.push(processor.cycle((_, _) => {}).supplied)
-  }
-
-  sizes
-}
-
-const countdown = """
-         li   r1, 3
-  again: addi r1, r1, -1
-         bne  r1, r0, again
-         out  r1
-         halt
-  """
-
-test "memory supplies instructions as far as the next taken branch" {
-  expect supply(countdown) == [3, 2, 4]
-}
-
-test "a cycle is limited in width and in branches" {
-  expect supply(countdown, Config { width: 2 }) == [2, 1, 2, 2, 2]
-  expect supply(countdown, Config { branches: 1 }) == [3, 2, 2, 2]
-}
-
-test "a jump to the next instruction doesn't end a cycle" { expect supply("jmp 4\nhalt") == [2] }
-
-fn ending(source: Str, config: Config = Config {}) -> (machine.Stop?, Int, Int) {
-  var processor = processor_for(source, config)
-  processor.run((_, _) => {})
-  (processor.backend.stop, processor.counts.instructions, processor.counts.cycles())
-}
-
-test "the limit stops a run in the middle of a cycle, unless the program halts there" {
-  expect ending(countdown, Config { limit: 4 }) == (:limit_reached, 4, 2)
-  expect ending(countdown, Config { limit: 9 }) == (:halted, 9, 3)
-}
-
-test "an instruction that faults isn't counted" {
-  expect ending("li r1, 1\ndiv r1, r1, r0") == (:faulted(:division_by_zero), 1, 1)
-  expect ending("jmp 8") == (:faulted(:illegal_instruction(0)), 1, 1)
-  expect ending("") == (:faulted(:illegal_instruction(0)), 0, 0)
-}
-
 // Each cycle's outcome and size, followed by anything that it printed, and the cycles that it lost.
 fn story(
   source: Str,
@@ -75,6 +25,45 @@ fn story(
   }
 
   cycles.join(", ")
+}
+
+const countdown = """
+         li   r1, 3
+  again: addi r1, r1, -1
+         bne  r1, r0, again
+         out  r1
+         halt
+  """
+
+test "memory supplies instructions as far as the next taken branch" {
+  expect story(countdown, none) == "miss 3, miss 2, miss 4 =0"
+}
+
+test "a cycle is limited in width and in branches" {
+  expect story(countdown, none, Config { width: 2 }) == "miss 2, miss 1, miss 2, miss 2, miss 2 =0"
+  expect story(countdown, none, Config { branches: 1 }) == "miss 3, miss 2, miss 2, miss 2 =0"
+}
+
+test "a jump to the next instruction doesn't end a cycle" {
+  expect story("jmp 4\nhalt", none) == "miss 2"
+}
+
+// Why a run without a cache stops, and how many instructions and cycles it counts.
+fn ending(source: Str, config: Config = Config {}) -> (machine.Stop?, Int, Int) {
+  var processor = Processor(assembler.assemble(source).image, config, none)
+  processor.run((_, _) => {})
+  (processor.backend.stop, processor.counts.instructions, processor.counts.cycles())
+}
+
+test "the limit stops a run in the middle of a cycle, unless the program halts there" {
+  expect ending(countdown, Config { limit: 4 }) == (:limit_reached, 4, 2)
+  expect ending(countdown, Config { limit: 9 }) == (:halted, 9, 3)
+}
+
+test "an instruction that faults isn't counted" {
+  expect ending("li r1, 1\ndiv r1, r1, r0") == (:faulted(:division_by_zero), 1, 1)
+  expect ending("jmp 8") == (:faulted(:illegal_instruction(0)), 1, 1)
+  expect ending("") == (:faulted(:illegal_instruction(0)), 0, 0)
 }
 
 test "a trace crosses taken branches, and is used only as far as the real path follows it" {
