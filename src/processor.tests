@@ -1,9 +1,9 @@
 import ./assembler
-import ./config { Lock }
-import ./fetch_model { ModelCycle }
+import ./config { Lock, SetCount }
+import ./fetch_model { Model, ModelCycle }
 import ./guess_model { Choices }
 import ./reference
-import ./setups { Hardware }
+import ./setups { Hardware, Setup, limit }
 
 // Each cycle's outcome and size, followed by anything that it printed, and the cycles that it lost.
 fn story(
@@ -151,8 +151,8 @@ test "a fault at any place in a trace ends the cycle as the slow model says" {
            {faulting}
     last:  jmp  again
     """
-  config = Config { width: each(1..=7), limit: 300 }
-  processor = expect_same_cycles(assembler.assemble(source).image, config, each(Rule.full, :loops))
+  (image, config) = (assembler.assemble(source).image, Config { width: each(1..=7), limit })
+  processor = expect_as_modeled(Setup { image, config, rule: each(Rule.full, :loops) }).processor
   expect processor.backend.stop is some(:faulted(_)) and processor.counts.instructions == 53
 }
 
@@ -188,75 +188,39 @@ test "a wrong guess neither starts nor ends the building of a trace" {
     == "miss 1 lost 3, miss 1, partial 1 lost 3, miss 1, partial 1 lost 3, hit 1, partial 1 lost 3, hit 1"
 }
 
-fn expect_same_instructions(
-  image: Image,
-  config: Config,
-  rule: Rule?,
-  prediction: Prediction = Prediction {},
-) {
-  var processor = Processor(image, config, rule, prediction), completed = List<(Int, Int, Int?)>()
+// A run that has ended, and the slow model's account of it.
+data Modeled { processor: Processor, model: Model }
+
+// Compares a run with the plain interpreter, and with the slow model of the fetch unit.
+fn expect_as_modeled(setup: Setup) -> Modeled {
+  execution = setup.execution()
+  model = fetch_model.simulate_fetch(execution, setup.config, setup.rule, setup.prediction)
+  expect_same_instructions(setup, execution)
+  Modeled { processor: expect_same_cycles(setup, execution.completed, model), model }
+}
+
+fn Setup.processor(self) -> Processor { Processor(@image, @config, @rule, @prediction) }
+
+fn expect_same_instructions(setup: Setup, expected: reference.Execution) {
+  var processor = setup.processor(), completed = List<(Int, Int, Int?)>()
   processor.run((step, effect) => {
     output: Int? = if effect is :output(value) { Int(value) } else { none }
     completed.push((Int(step.address), Int(step.instruction.encode()), output))
   })
 
-  expected = reference.execute(image, config.limit else panic("a random program may not halt"))
   expect completed == expected.completed.map(done => (done.address, done.word, done.output))
   is_faulted = processor.backend.stop is some(:faulted(_))
   expect expected.faulted_at == if is_faulted { Int(processor.backend.machine.pc) } else { none }
   expect processor.counts.instructions == completed.size
 }
 
-test "the same instructions complete as on a plain interpreter" (
-  seed: u64,
-  hardware: Hardware,
-  rule: Rule?,
-) {
-  expect_same_instructions(reference.random_program(seed), hardware.config(), rule)
-}
-
-test "any bytes run as they do on a plain interpreter" (image: Image, rule: Rule?) {
-  expect_same_instructions(image, Config { limit: 300 }, rule)
-}
-
-test "a trace may run from the last word of memory into the first" {
-  var image = List.filled(65536, u8(0))
-  image.store_le32(0, 0xfffc_0018)       // jmp 0xfffc
-  image.store_le32(0xfffc, 0x0001_110c)  // addi r1, r1, 1
-  expect_same_instructions(image, Config { limit: 100 }, :full)
-  _ = expect_same_cycles(image, Config { sets: each(1, 16384), limit: 100 }, :full)
-}
-
-// The addresses in each trace of these sets, once it's checked that the cache should hold it.
-fn checked_traces(cache: Cache, sets: [Int], config: Config) -> List<List<Int>> {
-  var paths = List<List<Int>>()
-  for set in sets {
-    traces = cache.sets[set].reversed().map(stored => stored.trace)
-    for trace in traces {
-      // No room goes to a trace that another one makes useless, or that a cycle couldn't supply.
-      expect traces.count(other => other.first_items(trace.size) == trace) == 1
-      expect trace.size <= config.width
-      expect trace.count(step => step.instruction.is_branch()) <= config.branches
-      paths.push(trace.map(step => Int(step.address)))
-    }
-  }
-
-  paths
-}
-
 // Returns the processor after its run.
-fn expect_same_cycles(
-  image: Image,
-  config: Config,
-  rule: Rule?,
-  prediction: Prediction = Prediction {},
-) -> Processor {
-  execution = reference.execute(image, config.limit else panic("a random program may not halt"))
-  path = execution.completed
+fn expect_same_cycles(setup: Setup, path: [reference.Completed], model: Model) -> Processor {
+  config = setup.config
 
   // To stay quick, this looks only at the sets that the path selects. `held` covers the others.
   sets = Set.of(path.map(done => done.address / 4 % config.sets)).keys().sorted()
-  var processor = Processor(image, config, rule, prediction)
+  var processor = setup.processor()
   var cycles = List<ModelCycle>()
   while processor.backend.stop is none {
     cycle = processor.cycle((_, _) => {})
@@ -271,7 +235,6 @@ fn expect_same_cycles(
     })
   }
 
-  model = fetch_model.simulate_fetch(execution, config, rule, prediction)
   expect cycles == model.cycles
 
   // A fetch whose first instruction faults isn't counted.
@@ -296,19 +259,91 @@ fn expect_same_cycles(
   processor
 }
 
-test "every cycle is as the slow model says" (seed: u64, hardware: Hardware, rule: Rule?) {
-  _ = expect_same_cycles(reference.random_program(seed), hardware.config(), rule)
+// The addresses in each trace of these sets, once it's checked that the cache should hold it.
+fn checked_traces(cache: Cache, sets: [Int], config: Config) -> List<List<Int>> {
+  var paths = List<List<Int>>()
+  for set in sets {
+    traces = cache.sets[set].reversed().map(stored => stored.trace)
+    for trace in traces {
+      // No room goes to a trace that another one makes useless, or that a cycle couldn't supply.
+      expect traces.count(other => other.first_items(trace.size) == trace) == 1
+      expect trace.size <= config.width
+      expect trace.count(step => step.instruction.is_branch()) <= config.branches
+      paths.push(trace.map(step => Int(step.address)))
+    }
+  }
+
+  paths
 }
 
-// Without this, a change to the generator could leave the tests above with nothing to find.
+test "a trace may run from the last word of memory into the first" {
+  var image = List.filled(65536, u8(0))
+  image.store_le32(0, 0xfffc_0018)       // jmp 0xfffc
+  image.store_le32(0xfffc, 0x0001_110c)  // addi r1, r1, 1
+  config = Config { sets: each(1, 64, 16384), limit: 100 }
+  _ = expect_as_modeled(Setup { image, config, rule: :full })
+}
+
+test "any bytes run as the models say" (image: Image, rule: Rule?) {
+  _ = expect_as_modeled(Setup { image, config: Config { limit }, rule })
+}
+
+// The next four tests stay apart because a slow test is given fewer inputs. As one, they'd try only
+// a tenth as many plain programs.
+test "a random program runs as the models say" (seed: u64, hardware: Hardware, rule: Rule?) {
+  image = reference.random_program(seed)
+  _ = expect_as_modeled(Setup { image, config: hardware.config(), rule })
+}
+
+type SetBits = Int where 0 <= it <= 14
+
+test "a program that's spread over memory runs as the models say, with any number of sets" (
+  seed: u64,
+  hardware: Hardware,
+  set_bits: SetBits,
+  rule: Rule,
+) {
+  config = Config { ..hardware.config(), sets: 1 << set_bits }
+  _ = expect_as_modeled(Setup { image: reference.scattered_program(seed), config, rule })
+}
+
+test "under every predictor, a program runs as the models say" (draw: Draw) {
+  _ = expect_as_modeled(draw.setup())
+}
+
+test "with locks, a program runs as the models say" (draw: Draw, lock_seed: u64) {
+  _ = expect_as_modeled(draw.setup().with_random_locks(lock_seed))
+}
+
+// A program of either kind, with any hardware, rule and predictor.
+data Draw { seed: u64, hardware: Hardware, rule: Rule?, choices: Choices }
+
+fn Draw.setup(self) -> Setup {
+  // A scattered program spans all of memory, and is slow to test, so only one in four is.
+  is_scattered = @seed % 4 == 3
+  image = if is_scattered {
+    reference.scattered_program(@seed)
+  } else {
+    reference.random_program(@seed)
+  }
+
+  Setup { image, config: @hardware.config(), rule: @rule, prediction: @choices.settings() }
+}
+
+// The remaining tests count what the generators reach, with fixed seeds. Without them, a change to
+// a generator could leave the tests above with nothing to find.
+fn sample(seed: Int, sets: SetCount = 2) -> Setup {
+  image = reference.random_program(u64(seed))
+  Setup { image, config: Config { sets, ways: 3, width: 8, limit }, rule: rule_for(seed) }
+}
+
+fn rule_for(seed: Int) -> Rule { Rule.all[seed % Rule.all.size] }
+
 test "the random programs reach partial hits, evictions, overwritten traces and faults" {
   set_time_limit(120s)
   var partial_hits = 0, evicted = 0, overwritten = 0, cached_faults = 0, other_faults = 0
   for seed in 0..120 {
-    config = Config { sets: 2, ways: 3, width: 8, limit: 300 }
-    image = reference.random_program(u64(seed))
-    expect_same_instructions(image, config, Rule.all[seed % 6])
-    processor = expect_same_cycles(image, config, Rule.all[seed % 6])
+    processor = expect_as_modeled(sample(seed)).processor
     partial_hits += Int(processor.counts.partial_hits > 5)
     evicted += Int(processor.cache.evicted > 5)
     overwritten += Int(processor.cache.overwritten > 5)
@@ -325,20 +360,19 @@ test "the random programs reach partial hits, evictions, overwritten traces and 
   expect cached_faults >= 5 and other_faults >= 5
 }
 
-test "every predictor completes the same instructions, in the cycles that the slow model says" (
-  seed: u64,
-  hardware: Hardware,
-  rule: Rule?,
-  choices: Choices,
-) {
-  image = if seed % 4 == 3 {
-    reference.scattered_program(seed)
-  } else {
-    reference.random_program(seed)
+test "the scattered programs overwrite traces in caches of every size" {
+  set_time_limit(120s)
+  set_bits = each(0..=14)
+
+  // These traces are longer, so the programs run for longer too.
+  config = Config { sets: 1 << set_bits, ways: 4, width: 24, branches: 6, limit: 2 * limit }
+  var overwritten = 0
+  for seed in 18 * set_bits..18 * (set_bits + 1) {
+    setup = Setup { image: reference.scattered_program(u64(seed)), config, rule: rule_for(seed) }
+    overwritten += expect_as_modeled(setup).processor.cache.overwritten
   }
 
-  expect_same_instructions(image, hardware.config(), rule, choices.settings())
-  _ = expect_same_cycles(image, hardware.config(), rule, choices.settings())
+  expect overwritten >= 5
 }
 
 test "the random programs guess wrong in hits, partial hits and misses" {
@@ -346,11 +380,7 @@ test "the random programs guess wrong in hits, partial hits and misses" {
   prediction = Prediction { predictor: each(:static, :bimodal, :gshare), counters: 16, history: 3 }
   var programs = Map<Text, Int>()
   for seed in 0..36 {
-    (config, rule) = (Config { sets: 2, ways: 3, width: 8, limit: 300 }, Rule.all[seed % 6])
-    image = reference.random_program(u64(seed))
-    _ = expect_same_cycles(image, config, rule, prediction)
-
-    model = fetch_model.simulate_fetch(reference.execute(image, 300), config, rule, prediction)
+    model = expect_as_modeled(Setup { ..sample(seed), prediction }).model
     wrong = model.cycles.filter(cycle => cycle.lost is not none)
     for outcome in Set.of(wrong.map(cycle => cycle.outcome)) { programs.increment(outcome) }
   }
@@ -358,69 +388,14 @@ test "the random programs guess wrong in hits, partial hits and misses" {
   expect programs.size == 3 and programs.all((_, count) => count >= 5)
 }
 
-type SetBits = Int where 0 <= it <= 14
-
-test "a program that's spread over memory runs as the models say, with any number of sets" (
-  seed: u64,
-  hardware: Hardware,
-  set_bits: SetBits,
-  rule: Rule,
-) {
-  image = reference.scattered_program(seed)
-  config = Config { ..hardware.config(), sets: 1 << set_bits }
-  expect_same_instructions(image, config, rule)
-  _ = expect_same_cycles(image, config, rule)
-}
-
-test "the scattered programs overwrite traces in caches of every size" {
-  set_time_limit(120s)
-  set_bits = each(0..=14)
-  var overwritten = 0
-  for index in 0..18 {
-    rule = Rule.all[index % 6]
-    image = reference.scattered_program(u64(18 * set_bits + index))
-    config = Config { sets: 1 << set_bits, ways: 4, width: 24, branches: 6, limit: 600 }
-    overwritten += expect_same_cycles(image, config, rule).cache.overwritten
-  }
-
-  expect overwritten >= 5
-}
-
-fn with_random_locks(config: Config, image: Image, seed: u64) -> Config {
-  starts = reference.random_starts(reference.execute(image, 300), seed)
-  Config { ..config, locks: starts.map(start => Lock { address: u16(start) }) }
-}
-
-test "with locks, the same instructions complete, in the cycles that the slow model says" (
-  seed: u64,
-  lock_seed: u64,
-  hardware: Hardware,
-  rule: Rule?,
-  choices: Choices,
-) {
-  image = if seed % 4 == 3 {
-    reference.scattered_program(seed)
-  } else {
-    reference.random_program(seed)
-  }
-
-  config = with_random_locks(hardware.config(), image, lock_seed)
-  expect_same_instructions(image, config, rule, choices.settings())
-  _ = expect_same_cycles(image, config, rule, choices.settings())
-}
-
 test "the random locks drop traces, leave some to evict, and lose others to writes" {
   set_time_limit(120s)
   var dropped = 0, evicted = 0, locked_overwritten = 0
   for seed in 0..60 {
-    (image, rule) = (reference.random_program(u64(seed)), Rule.all[seed % 6])
-    config = with_random_locks(Config { sets: 1, ways: 3, width: 8, limit: 300 }, image, u64(seed))
-    expect_same_instructions(image, config, rule)
-    _ = expect_same_cycles(image, config, rule)
-
-    model = fetch_model.simulate_fetch(reference.execute(image, 300), config, rule)
+    setup = sample(seed, sets: 1).with_random_locks(u64(seed))
+    model = expect_as_modeled(setup).model
     locked = model.cycles.map(cycle => {
-      cycle.traces.count(trace => config.locks.any(lock => lock.address == trace[0]))
+      cycle.traces.count(trace => setup.config.locks.any(lock => lock.address == trace[0]))
     })
 
     dropped += Int(model.dropped > 5)
