@@ -2,18 +2,24 @@
 import unicode { Align }
 import ./comparison { Comparison, Trial }
 import ./config { Config, Positive }
-import ./copies { copies_table }
 import ./counts { Counts }
-import ./isa { address_text, memory_bytes }
-import ./listing { Listing, Row }
+import ./isa { address_text }
 import ./processor { Processor }
-import ./scoreboard { Score, Scoreboard }
+import ./rankings { copies_table, wrong_guesses_table }
 
 pub fn report(comparison: Comparison, labels: Map<Text, Int>, top: Positive) -> Text {
   if comparison.uncached.counts.instructions == 0 { return "No instruction completed.\n" }
-  "{heading(comparison)}\n{speed_table(comparison)}\n"
-    + copies_table(comparison.trials, labels, top)
-    + wrong_guesses_table(comparison.uncached.scoreboard, labels, top)
+
+  var sections: List<Text> = [
+    heading(comparison),
+    speed_table(comparison),
+    copies_table(comparison.trials, labels, top),
+  ]
+  if wrong_guesses_table(comparison.uncached.scoreboard, labels, top) is some(wrong_guesses) {
+    sections.push(wrong_guesses)
+  }
+
+  sections.join("\n")
 }
 
 fn heading(comparison: Comparison) -> Text {
@@ -124,22 +130,6 @@ fn Merit.beats(self, other: Merit) -> Bool {
 // This goes through `to_fixed`, so that it rounds just as the report's other figures do.
 fn rounded<D: Decimal>(figure: F64) -> D {
   D.read(figure.to_fixed(D.places)) else panic("a run's figures are far below a Decimal's limit")
-}
-
-fn wrong_guesses_table(scoreboard: Scoreboard, labels: Map<Text, Int>, top: Positive) -> Text {
-  if scoreboard.wrong == 0 { return "" }
-
-  var rows = List<Row>()
-  for at in 0..memory_bytes by 4 {
-    address = u16(at)
-    Score { guesses, wrong, last_wrong } = scoreboard.score_of(address)
-    instruction = last_wrong else continue
-    rows.push(Row { address, instruction, figures: [guesses, wrong], score: wrong })
-  }
-
-  columns: List<Text> = ["guesses", "wrong"]
-  listing = Listing { title: "Most wrong guesses", adjective: "mispredicted", columns, rows }
-  "\n{listing.format(labels, top)}"
 }
 
 fn per_cycle(counts: Counts) -> Text { ratio(counts.instructions, counts.elapsed()).to_fixed(2) }

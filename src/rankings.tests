@@ -67,3 +67,8 @@ test "of rules that tie for the most copies of rewritten code, the leftmost give
 }
 
 expect table_for("halt", 3) == "No instruction was in the cache more than once.\n"
+
+test "an address is named by the last label before it" {
+  labels: Map<Text, Int> = Map.of_pairs([("a", 4), ("b", 4), ("c", 16)])
+  expect [0, 4, 12, 16].map(at => label_for(u16(at), labels)) == ["", "b", "b+8", "c"]
+}
