@@ -78,23 +78,23 @@ const speed_legend = """
 
 fn speed_table(comparison: Comparison) -> Text {
   uncached = comparison.uncached.counts
-  var rows: List<List<Text>> = [
-    speed_columns,
-    ["off", per_cycle(uncached), "{Merit(uncached, uncached).gain}x"],
-  ]
-  for trial in comparison.trials { rows.push(speed_row(trial, comparison)) }
+  merits = comparison.trials.map(trial => Merit(trial.processor.counts, uncached))
+
+  // The run without a cache is what the gains are measured against. It takes no star away.
+  var rows: List<List<Text>> = [speed_columns, ["off", per_cycle(uncached), "1.00x"]]
+  for at, trial in comparison.trials {
+    has_star = not merits.any(other => other.beats(merits[at]))
+    rows.push(speed_row(trial, merits[at], has_star))
+  }
 
   alignments = List.filled_by(speed_columns.size, at => if at == 0 { Align.left } else { :right })
   "{unicode.format_table(rows, alignments)}\n{speed_legend}"
 }
 
-fn speed_row(trial: Trial, comparison: Comparison) -> List<Text> {
+fn speed_row(trial: Trial, merit: Merit, has_star: Bool) -> List<Text> {
   Processor { counts, cache, .. } = trial.processor
-  uncached = comparison.uncached.counts
-  merit = Merit(counts, uncached)
-  is_beaten = comparison.trials.any(other => Merit(other.processor.counts, uncached).beats(merit))
   [
-    if is_beaten { "{trial.rule.name}" } else { "{trial.rule.name} *" },
+    if has_star { "{trial.rule.name} *" } else { "{trial.rule.name}" },
     per_cycle(counts),
     "{merit.gain}x",
     percent(counts.hits, counts.cycles()),

@@ -60,7 +60,8 @@ test "a rule that another one beats gets no star" {
   image = assembler.assemble("jmp 8\nhalt\njmp 0").image
   results =
     comparison.compare(image, Config { limit: 40 }, Prediction {}, [:loops, :blocks], _ => {})
-  expect results.trials.map(trial => speed_row(trial, results)[0]) == ["loops *", "blocks"]
+  expect table_rows(speed_table(results), "rule ").map(row => row[0])
+    == ["off", "loops *", "blocks"]
 }
 
 // What a reader sees in a rule's row. The figures are in units of their last digit.
