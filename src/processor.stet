@@ -1,5 +1,11 @@
 // Runs a program one fetch cycle at a time, and counts what the fetch unit supplied. The
 // instructions that come from a trace are run as they were stored, without reading memory again.
+//
+// To follow one cycle, start at `Processor.cycle` and read down. It supplies instructions from
+// memory or from a trace, stores the trace that they finished, if any, and counts what it did. The
+// terms that the claims use are in processor_specs.stet.
+part processor_specs
+
 import ./backend { Backend }
 import ./cache { Cache, Place }
 import ./config { Config, Penalty, Prediction }
@@ -43,127 +49,6 @@ pub type Processor {
 
   // Each wrong guess costs the penalty once, and nothing else loses a cycle.
   claim @counts.lost == @predictor.settings.penalty * @scoreboard.wrong
-
-spec fn has_followed(
-  predictor: Predictor,
-  scoreboard: Scoreboard,
-  path: [Completion],
-  next: Address,
-) -> Bool {
-  scoreboard.recorded == guesses_on(predictor.settings, path, next)
-    and (not predictor.is_guessing()
-      or identical(predictor, trained_on(predictor.settings, path, next)))
-}
-
-spec fn is_last_wrong(settings: Prediction, backend: Backend) -> Bool {
-  last_verdict(settings, backend.completed, backend.machine.pc) is :wrong
-}
-
-// Whether the cycle lost the penalty just if its last guess was wrong, and had no other wrong one.
-spec fn Processor.has_charged(self, before: Processor, cycle: Cycle) -> Bool {
-  is_wrong = cycle.supplied > 0 and is_last_wrong(@predictor.settings, @backend)
-  cycle.lost == (if is_wrong { @predictor.settings.penalty } else { none })
-    and @scoreboard.wrong == before.scoreboard.wrong + Int(is_wrong)
-}
-
-spec fn Processor.has_room_for(self, more: Int) -> Bool {
-  if @config.limit is some(limit) { @counts.instructions + more <= limit }
-}
-
-// It's between two cycles, and has stopped if it's at its limit.
-pub spec fn Processor.is_settled(self) -> Bool {
-  @backend.stop is not none or @backend.can_continue()
-}
-
-pub spec fn Processor.has_same_program(self, other: Processor) -> Bool {
-  @backend.start == other.backend.start and @backend.limit == other.backend.limit
-}
-
-pub spec fn Processor.is_loaded_with(
-  self,
-  image: Image,
-  config: Config,
-  rule: Rule?,
-  prediction: Prediction,
-) -> Bool {
-  @backend.start == Machine(image)
-    and @config == config
-    and @fill.rule == rule
-    and @predictor.settings == prediction
-}
-
-// Two runs of one program complete the same instructions and stop in the same way, whatever their
-// rules, their predictors and the sizes of their caches.
-pub proof fn ends_the_same(first: Processor, second: Processor) {
-  require first.has_same_program(second)
-  require first.backend.stop is not none and second.backend.stop is not none
-  claim first.backend.run() == second.backend.run()
-
-  plain.one_ending(
-    first.backend.run(),
-    second.backend.run(),
-    first.backend.start,
-    first.backend.limit,
-  )
-}
-
-pub spec fn Processor.has_same_guesses(self, other: Processor) -> Bool {
-  @scoreboard.recorded == other.scoreboard.recorded and @counts.lost == other.counts.lost
-}
-
-// With one predictor, they also make the same guesses, get the same ones wrong and lose as much.
-pub proof fn guesses_the_same(first: Processor, second: Processor) {
-  require first.has_same_program(second) and first.predictor.settings == second.predictor.settings
-  require first.backend.stop is not none and second.backend.stop is not none
-  claim first.has_same_guesses(second)
-
-  ends_the_same(first, second)
-}
-
-spec fn is_locked(config: Config, start: Address) -> Bool {
-  any lock in config.locks { lock.address == start }
-}
-
-spec fn keeps_to(config: Config, cache: Cache, fill: FillUnit) -> Bool {
-  cache.sets.size == config.sets
-    and cache.ways == config.ways
-    and (every address: Address { cache.locked.has(address) == is_locked(config, address) })
-    and fill.config == config
-    and every trace: Trace {
-      if cache.has(trace) { fits_in_trace(trace, config) }
-    }
-}
-
-spec fn is_up_to_date(cache: Cache, fill: FillUnit, backend: Backend) -> Bool {
-  are_fresh(fill.steps, backend) and every trace: Trace {
-    if cache.has(trace) { are_fresh(trace, backend) }
-  }
-}
-
-spec fn are_fresh(steps: [Step], backend: Backend) -> Bool {
-  every step in steps { backend.is_fresh(step) }
-}
-
-spec fn are_fresh_except(steps: [Step], backend: Backend, written: Address?) -> Bool {
-  every step in steps { backend.is_fresh(step) or written == step.address }
-}
-
-// Whether the trace was in the cache `before`, and no instruction since then has written to it.
-spec fn is_untouched(trace: Trace, before: Processor, completed: [Completion]) -> Bool {
-  before.cache.has(trace) and not is_written(trace, completed, before.counts.instructions)
-}
-
-// Whether any of these instructions, after the first `skipped`, wrote to a word of the trace.
-spec fn is_written(trace: Trace, completed: [Completion], skipped: Int) -> Bool {
-  last = completed.last() else return false
-  if completed.size <= skipped { return false }
-  if last.effect is :stored(address) and contains(trace, address) { return true }
-  is_written(trace, completed[..completed.size - 1], skipped)
-}
-
-spec fn has_just_untouched(cache: Cache, before: Processor, completed: [Completion]) -> Bool {
-  every trace: Trace { cache.has(trace) == is_untouched(trace, before, completed) }
-}
 
 // With no rule, the cache is off.
 pub fn Processor.new(
@@ -242,47 +127,6 @@ pub inline fn Processor.cycle(edit self, on_complete: fn(Step, Effect)) -> Cycle
   cycle
 }
 
-// A claim can't name a callback's calls, so this passes one that lists them. It's only here to
-// be proved.
-pub fn Processor.calls_in_cycle(edit self, edit listed: List<Completion>) {
-  proved require @backend.can_continue() and listed == @backend.reported
-
-  // A cycle calls `on_complete` once for each instruction that completes, in order, and no more.
-  claim listed == @backend.reported and listed == @backend.completed
-
-  _ = @cycle((step, effect) => {
-    spec before = listed
-    listed.push(Completion { step, effect })
-
-    // This puts it as the back end does. Without it, the search is long and often fails.
-    prove listed == before + [Completion { step, effect }]
-  })
-}
-
-fn Processor.store_finished_trace(edit self) {
-  if @fill.take_finished() is some(trace) { @cache.insert(trace) }
-}
-
-// How many instructions the next cycle may supply.
-fn Processor.room(self) -> Int {
-  limit = @config.limit else return @config.width
-  min(@config.width, limit - @counts.instructions)
-}
-
-// What's true after a cycle's instructions have completed, wherever they came from.
-spec fn Processor.has_supplied(self, before: Processor, cycle: Cycle, room: Int) -> Bool {
-  supplied = cycle.supplied
-  @has_same_program(before)
-    and supplied <= room
-    and (supplied > 0 or @backend.stop is not none)
-    and @counts.instructions == before.counts.instructions + supplied
-    and @counts.lost == before.counts.lost + (cycle.lost else 0)
-    and @has_charged(before, cycle)
-    and has_just_untouched(@cache, before, @backend.completed)
-    and @cache.built == before.cache.built
-    and @cache.evicted == before.cache.evicted
-}
-
 inline fn Processor.supply(edit self, is_guessing: Bool, on_complete: fn(Step, Effect)) -> Cycle {
   proved require @backend.can_continue() and is_guessing == @predictor.is_guessing()
   claim @has_supplied(old self, result, (old self).room())
@@ -293,6 +137,12 @@ inline fn Processor.supply(edit self, is_guessing: Bool, on_complete: fn(Step, E
   } else {
     @supply_from_memory(@room(), is_guessing, on_complete)
   }
+}
+
+// How many instructions the next cycle may supply.
+fn Processor.room(self) -> Int {
+  limit = @config.limit else return @config.width
+  min(@config.width, limit - @counts.instructions)
 }
 
 // Memory supplies consecutive instructions, so it can't go past a jump or a taken branch.
@@ -458,4 +308,8 @@ fn invalidate(edit cache: Cache, edit fill: FillUnit, address: Address) {
 
   cache.invalidate(address)
   fill.invalidate(address)
+}
+
+fn Processor.store_finished_trace(edit self) {
+  if @fill.take_finished() is some(trace) { @cache.insert(trace) }
 }
