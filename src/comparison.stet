@@ -66,6 +66,8 @@ fn run_trial(
   // The cache can't make a program hang.
   claim terminates
 
+  // This does what `Processor.run` does, but that can't be proved to end, since a program may loop
+  // forever. Here the run without a cache has stopped, so its length bounds this one's.
   var processor = Processor(image, config, rule, prediction)
   while processor.backend.stop is none {
     invariant processor.is_settled() and processor.has_same_program(uncached)
@@ -89,6 +91,8 @@ fn run_trial(
   Trial { rule, processor }
 }
 
+// This is proved already. It's cheap to check as well, and a fault in the prover or the compiler
+// then stops the command, where it might have printed figures for a run that went wrong.
 fn ends_alike(first: Processor, second: Processor) -> Bool {
   first.backend.machine == second.backend.machine
     and first.backend.stop == second.backend.stop

@@ -1,4 +1,5 @@
-// The sizes of the hardware that's being measured.
+// The settings of a run, and the values that each may have: the hardware's sizes, the locks, the
+// limit on instructions and the predictor.
 import cli
 import ./isa { Address, address_text, memory_words }
 

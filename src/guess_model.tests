@@ -1,5 +1,5 @@
-// A slow model of the predictors, written from the ticket's words. It keeps no tables, and works
-// out each guess afresh from the instructions before it. It shares no code with the emulator.
+// A slow model of the predictors, written from README.md. It keeps no tables, and works out each
+// guess afresh from the instructions before it. It shares no code with the emulator.
 import ./config { Prediction }
 import ./reference { Completed }
 
