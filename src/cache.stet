@@ -259,6 +259,8 @@ pub fn Cache.invalidate(edit self, address: Address) {
   for at in reverse 0..@directory.holders_of(address).size {
     invariant @directory.has_index() and @directory.holders_of(address) == holders
     invariant @has_lost_only(old self, address)
+
+    // The prover can find this by itself, but it's what the lemma below needs.
     invariant every serial in holders[at..] { @directory.set_of(serial) is none }
 
     @remove_overwritten(@directory.holders_of(address)[at])
